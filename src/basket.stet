@@ -1,0 +1,29 @@
+// A sale as the register saw it. Every list is in the order scanned.
+import json { Json }
+import ./money { Amount }
+
+pub type Quantity = Int where it >= 1
+
+// Three places are enough for a rate such as 8.875%.
+pub type Percent = Decimal(3)
+pub type Discount = Percent where 0 <= it <= 100
+pub type TaxRate = Percent where it >= 0
+
+pub data Item {
+  name: Text,
+  category: Text,
+  price: Amount,  // for one, before discount and tax
+  quantity: Quantity = 1,
+  percent_off: Discount = 0,
+  tax_percent: TaxRate = 0,
+}
+
+// An item once it has been priced. `amount` is for its whole quantity, after discount and tax.
+pub data Line { name: Text, category: Text, quantity: Quantity, amount: Amount }
+
+pub data Basket { id: Text, items: List<Item> }
+
+pub Basket is Json
+
+// An unknown field is refused, since skipping a misspelled one would change what's charged.
+pub fn parse(source: [u8]) -> List<Basket> { json.decode_strict<List<Basket>>(source) }

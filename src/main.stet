@@ -1,0 +1,57 @@
+// split-payments [FILE]
+//
+// Reads baskets from the named file, or standard input if there's none, and prints their totals.
+import cli
+import io
+import system
+import ./basket
+import ./old_register { OldRegister }
+
+// Prices each basket.
+data Options { file: cli.File? }
+
+Options is cli.Cli { file as "FILE" }
+
+type Failure = bad_input(Text) | read_failed(Text) | write_failed(Text)
+
+fn read_input(file: cli.File?) -> List<u8> {
+  reader = io.reader_or_stdin(file?.path())
+  reader.read_all()
+}
+
+fn run(options: Options) {
+  input = read_input(options.file) catch e { fail Failure.read_failed("{e}") }
+  baskets = basket.parse(input) catch e { fail Failure.bad_input("{e}") }
+
+  // Nothing is printed until every basket has been accepted.
+  var output = ""
+  for sale in baskets {
+    lines = OldRegister.price(sale.items) catch _ {
+      fail Failure.bad_input("basket {sale.id}: the total is too large")
+    }
+
+    output.add("Basket {sale.id}: {lines.sum(line => line.amount)}\n")
+  }
+
+  io.with_stdout(add => add(output)) catch e {
+    fail Failure.write_failed("the output is incomplete: {e.text()}")
+  }
+}
+
+// Prints the message on standard error, with any control characters escaped, and returns the code.
+fn report_error(exit_code: u8, message: Str) -> u8 {
+  io.report(exit_code, "split-payments: {system.unquoted_line(message)}")
+}
+
+fn main() -> u8 {
+  options = cli.read<Options>("split-payments") catch e { return cli.report(e) }
+  run(options) catch failure {
+    return match failure {
+      :bad_input(message) => report_error(1, message)
+      :read_failed(message) => report_error(2, message)
+      :write_failed(message) => report_error(3, message)
+    }
+  }
+
+  0
+}

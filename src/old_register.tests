@@ -1,0 +1,48 @@
+// These tests call the real C code.
+import ./money { Amount, Money }
+
+fn item(price: Amount) -> Item { Item { name: "Milk", category: "dairy", price } }
+
+fn amount_of(item: Item) -> Amount { OldRegister.price([item])[0].amount }
+
+test "a line keeps its item's name, category and quantity" {
+  expect OldRegister.price([Item { ..item(1.25), quantity: 3 }])
+    == [Line { name: "Milk", category: "dairy", quantity: 3, amount: 3.75 }]
+  expect OldRegister.price([]).is_empty()
+}
+
+test "tax is charged on the discounted price" {
+  expect amount_of(Item { ..item(10.00), percent_off: 25, tax_percent: 8.875 }) == 8.17
+  expect amount_of(Item { ..item(10.00), percent_off: 100, tax_percent: 8.875 }) == 0
+}
+
+test "half a cent of discount or tax goes up, once for the whole line" {
+  expect amount_of(Item { ..item(0.10), percent_off: 5 }) == 0.09
+  expect amount_of(Item { ..item(0.10), tax_percent: 5 }) == 0.11
+  expect amount_of(Item { ..item(0.10), tax_percent: 4.999 }) == 0.10
+  expect amount_of(Item { ..item(0.10), tax_percent: 5, quantity: 2 }) == 0.21
+}
+
+test "a total that doesn't fit is refused" {
+  most = item(Money.units(Int.max_value()))
+  expect amount_of(most) == most.price
+  expect OldRegister.price([most, item(0.01)]) fails TotalTooLarge {}
+  expect OldRegister.price([Item { ..most, quantity: Int.max_value() }]) fails TotalTooLarge {}
+  expect OldRegister.price([Item { ..most, tax_percent: 0.001 }]) fails TotalTooLarge {}
+}
+
+type TypicalTaxRate = basket.TaxRate where it <= 200
+
+test "pricing agrees with decimal arithmetic" (
+  cents: u32,
+  extra: u8,
+  percent_off: basket.Discount,
+  tax_percent: TypicalTaxRate,
+) {
+  quantity = Int(extra) + 1
+  gross = Money.units(cents * quantity)
+  net = gross - (gross.mul_div(percent_off.units, 100_000, :half_up) else panic("it fits"))
+  tax = net.mul_div(tax_percent.units, 100_000, :half_up) else panic("it fits")
+  expect amount_of(Item { ..item(Money.units(cents)), quantity, percent_off, tax_percent })
+    == net + tax
+}
