@@ -21,7 +21,17 @@ pub data Item {
 // An item once it has been priced. `amount` is for its whole quantity, after discount and tax.
 pub data Line { name: Text, category: Text, quantity: Quantity, amount: Amount }
 
-pub data Basket { id: Text, items: List<Item> }
+pub data Voucher {
+  name: Text,
+  value: Amount,
+  covers: List<Text>,         // the categories that it pays for
+  excludes: List<Text> = [],  // the names of items in those categories that it doesn't pay for
+}
+
+// What one voucher pays toward one line. Each is named by its position in the basket.
+pub data Share { voucher: Size, line: Size, amount: Amount }
+
+pub data Basket { id: Text, items: List<Item>, vouchers: List<Voucher> = [] }
 
 pub Basket is Json
 

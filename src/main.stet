@@ -30,7 +30,9 @@ fn run(options: Options) {
       fail Failure.bad_input("basket {sale.id}: the total is too large")
     }
 
-    output.add("Basket {sale.id}: {lines.sum(line => line.amount)}\n")
+    total = lines.sum(line => line.amount)
+    paid = OldRegister.apply_vouchers(lines, sale.vouchers).sum(share => share.amount)
+    output.add("Basket {sale.id}: {total}, of which vouchers pay {paid}\n")
   }
 
   io.with_stdout(add => add(output)) catch e {

@@ -1,4 +1,5 @@
 // The register's older module. Money is in cents, and a percentage is in thousandths of a percent.
+#include <string.h>
 #include "stet.h"
 
 // Wide enough for the product of any two 64-bit numbers.
@@ -34,4 +35,39 @@ static StetOutcome old_register_price(ItemList items, StetOutcome ok(LineList re
   }
 
   return ok(lines);
+}
+
+static bool is_listed(TextList list, Text text) {
+  for (size_t i = 0; i < list.size; i++) {
+    const Text *entry = &list.data[i];
+    if (entry->size == text.size && memcmp(entry->data, text.data, text.size) == 0) return true;
+  }
+
+  return false;
+}
+
+static bool may_pay_for(const Voucher *voucher, const Line *line) {
+  return is_listed(voucher->covers, line->category) && !is_listed(voucher->excludes, line->name);
+}
+
+// This never looks ahead, so a voucher can use up the only goods that a later one covers. Leave
+// that as it is: the old receipt has to show what the register really charged.
+static ShareList old_register_apply_vouchers(LineList lines, VoucherList vouchers) {
+  ShareList shares = {0};
+  int64_t *paid = stet_allocate(lines.size * sizeof *paid);
+  for (size_t v = 0; v < vouchers.size; v++) {
+    const Voucher *voucher = &vouchers.data[v];
+    int64_t unused = voucher->value.units;
+    for (size_t l = 0; l < lines.size && unused > 0; l++) {
+      int64_t unpaid = lines.data[l].amount.units - paid[l];
+      if (unpaid == 0 || !may_pay_for(voucher, &lines.data[l])) continue;
+
+      int64_t cents = unused < unpaid ? unused : unpaid;
+      unused -= cents;
+      paid[l] += cents;
+      stet_push(&shares, (Share){.voucher = v, .line = l, .amount = {cents}});
+    }
+  }
+
+  return shares;
 }

@@ -1,5 +1,5 @@
 // The register's older module. old_register.c answers the port.
-import ./basket { Item, Line }
+import ./basket { Item, Line, Share, Voucher }
 
 // The basket's total doesn't fit in a 64-bit count of cents.
 pub data TotalTooLarge {}
@@ -7,4 +7,7 @@ pub data TotalTooLarge {}
 pub port OldRegister {
   // Returns a line for each item, in the same order.
   price(items: [Item]) readonly -> List<Line> fails TotalTooLarge
+
+  // Spends each voucher in the order scanned, on the first lines that it may pay for.
+  apply_vouchers(lines: [Line], vouchers: [Voucher]) readonly -> List<Share>
 }

@@ -1,5 +1,6 @@
 // These tests call the real C code.
 import ./money { Amount, Money }
+import ./samples { bread, dairy, grocery, milk, share }
 
 fn item(price: Amount) -> Item { Item { name: "Milk", category: "dairy", price } }
 
@@ -45,4 +46,28 @@ test "pricing agrees with decimal arithmetic" (
   tax = net.mul_div(tax_percent.units, 100_000, :half_up) else panic("it fits")
   expect amount_of(Item { ..item(Money.units(cents)), quantity, percent_off, tax_percent })
     == net + tax
+}
+
+test "a voucher runs on from one line to the next, until it's spent" {
+  expect OldRegister.apply_vouchers([milk(3), bread(4), milk(1)], [grocery(5)])
+    == [share(0, 0, 3), share(0, 1, 2)]
+  expect OldRegister.apply_vouchers([], [grocery(5)]).is_empty()
+}
+
+test "a voucher skips what it excludes or doesn't cover" {
+  expect OldRegister.apply_vouchers([bread(4), milk(3)], [dairy(5)]) == [share(0, 1, 3)]
+  no_milk = Voucher { ..grocery(5), excludes: ["Milk"] }
+  expect OldRegister.apply_vouchers([milk(3), bread(4)], [no_milk]) == [share(0, 1, 4)]
+}
+
+test "a category is compared whole, past any zero byte" {
+  lines = [samples.line("Beer", "dairy\0beer", 3), samples.line("Beer", "dair", 3)]
+  expect OldRegister.apply_vouchers(lines, [dairy(5)]).is_empty()
+}
+
+test "the order of scanning changes what vouchers pay" {
+  lines = [milk(3), bread(3)]
+  expect OldRegister.apply_vouchers(lines, [grocery(3), dairy(3)]) == [share(0, 0, 3)]
+  expect OldRegister.apply_vouchers(lines, [dairy(3), grocery(3)])
+    == [share(0, 0, 3), share(1, 1, 3)]
 }
