@@ -31,7 +31,7 @@ fn run(options: Options) {
     }
 
     total = lines.sum(line => line.amount)
-    paid = OldRegister.apply_vouchers(lines, sale.vouchers).sum(share => share.amount)
+    paid = total - old_register.allocate(lines, sale.vouchers).due()
     output.add("Basket {sale.id}: {total}, of which vouchers pay {paid}\n")
   }
 

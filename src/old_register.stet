@@ -1,4 +1,5 @@
 // The register's older module. old_register.c answers the port.
+import ./allocation { Allocation }
 import ./basket { Item, Line, Share, Voucher }
 
 // The basket's total doesn't fit in a 64-bit count of cents.
@@ -10,4 +11,11 @@ pub port OldRegister {
 
   // Spends each voucher in the order scanned, on the first lines that it may pay for.
   apply_vouchers(lines: [Line], vouchers: [Voucher]) readonly -> List<Share>
+}
+
+pub fn allocate(lines: [Line], vouchers: [Voucher]) -> Allocation {
+  claim result.lines == lines and result.vouchers == vouchers
+
+  Allocation.checked(lines, vouchers, OldRegister.apply_vouchers(lines, vouchers))
+    else panic("the C module broke a voucher's rules")
 }
