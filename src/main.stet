@@ -5,6 +5,7 @@ import cli
 import io
 import system
 import ./basket
+import ./matching
 import ./old_register { OldRegister }
 
 // Prices each basket.
@@ -31,7 +32,7 @@ fn run(options: Options) {
     }
 
     total = lines.sum(line => line.amount)
-    paid = total - old_register.allocate(lines, sale.vouchers).due()
+    paid = total - matching.allocate(lines, sale.vouchers).due()
     output.add("Basket {sale.id}: {total}, of which vouchers pay {paid}\n")
   }
 

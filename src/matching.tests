@@ -1,0 +1,86 @@
+import random
+import ./old_register
+import ./samples { DrawnLine, DrawnVoucher, Good, bread, dairy, grocery, milk, share }
+
+test "a broad voucher makes room for a narrow one" {
+  expect allocate([milk(3), bread(3)], [grocery(3), dairy(3)]).shares
+    == [share(0, 1, 3), share(1, 0, 3)]
+}
+
+test "no more value moves than the other goods can take" {
+  made = allocate([milk(3), bread(1)], [grocery(3), dairy(3)])
+  expect made.shares == [share(0, 0, 2), share(0, 1, 1), share(1, 0, 1)]
+  expect made.unused == [0, 2]
+}
+
+test "a voucher doesn't move onto an item that it excludes" {
+  no_bread = Voucher { ..grocery(3), excludes: ["Bread"] }
+  expect allocate([milk(3), bread(3)], [no_bread, dairy(3)]).shares == [share(0, 0, 3)]
+}
+
+test "room is made through a long chain of vouchers" {
+  lines = List.filled_by(200, at => samples.line("Good", "{at}", 1))
+  var vouchers = List.filled_by(199, at => Voucher { ..dairy(1), covers: ["{at}", "{at + 1}"] })
+  vouchers.push(Voucher { ..dairy(1), covers: ["0"] })
+  expect old_register.allocate(lines, vouchers).due() == 1
+  expect allocate(lines, vouchers).due() == 0
+}
+
+// A slow model, by Hall's theorem: what's left to pay is the most by which any set of goods costs
+// more than all the vouchers that could go toward it.
+fn least_due_cents(lines: [DrawnLine], vouchers: [DrawnVoucher]) -> Int {
+  var worst = 0
+  for set in 0..1 << Good.all.size {
+    goods = Good.all.filter(good => ((set >> Int(good)) & 1) == 1)
+    cost = lines.filter(line => goods.has(line.good)).sum(line => Int(line.cents))
+    usable = vouchers.filter(voucher => goods.any(good => accepts(voucher, good)))
+    worst = max(worst, cost - usable.sum(voucher => Int(voucher.cents)))
+  }
+
+  worst
+}
+
+fn accepts(voucher: DrawnVoucher, good: Good) -> Bool {
+  (first, second) = voucher.covers
+  voucher.excludes != good and (first.category == good.category or second.category == good.category)
+}
+
+// Returns whether the matching beat the old routine.
+fn check_basket(drawn_lines: [DrawnLine], drawn_vouchers: [DrawnVoucher]) -> Bool {
+  lines = drawn_lines.map(drawn => drawn.line())
+  vouchers = drawn_vouchers.map(drawn => drawn.voucher())
+  matched = allocate(lines, vouchers)
+  expect matched.due().units == least_due_cents(drawn_lines, drawn_vouchers)
+  expect allocate(lines.reversed(), vouchers.reversed()).due() == matched.due()
+
+  // The explanation relies on these.
+  scanned = old_register.allocate(lines, vouchers)
+  for at, unused in matched.unused { expect unused <= scanned.unused[at] }
+  for at, unpaid in matched.unpaid { expect unpaid <= scanned.unpaid[at] }
+  if matched.due() == scanned.due() { expect matched.shares == scanned.shares }
+
+  matched.due() < scanned.due()
+}
+
+test "the matching agrees with the model" (lines: List<DrawnLine>, vouchers: List<DrawnVoucher>) {
+  _ = check_basket(lines, vouchers)
+}
+
+fn any_good(edit rng: random.Rng) -> Good { Good.all[rng.below(Good.all.size)] }
+
+// The old routine loses most often when the vouchers are worth about as much as the goods.
+test "the matching agrees with the model when vouchers only just cover the basket" {
+  var rng = random.new(1), wins = 0
+  for _ in 0..1000 {
+    var lines = List<DrawnLine>(), vouchers = List<DrawnVoucher>()
+    for _ in 0..8 {
+      lines.push(DrawnLine { good: any_good(edit rng), cents: rng.below(13) })
+      covers = (any_good(edit rng), any_good(edit rng))
+      vouchers.push(DrawnVoucher { cents: rng.below(13), covers, excludes: any_good(edit rng) })
+    }
+
+    if check_basket(lines, vouchers) { wins += 1 }
+  }
+
+  expect wins >= 300
+}
