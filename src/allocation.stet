@@ -11,6 +11,8 @@ pub spec fn paid_toward(shares: [Share], line: Int) -> Int {
   shares.sum(share => if share.line == line { share.amount.units } else { 0 })
 }
 
+pub spec fn paid_in_all(shares: [Share]) -> Int { shares.sum(share => share.amount.units) }
+
 pub spec fn is_eligible(voucher: Voucher, line: Line) -> Bool {
   (any category in voucher.covers { category == line.category })
     and (every name in voucher.excludes { name != line.name })

@@ -32,7 +32,7 @@ fn run(options: Options) {
     }
 
     total = lines.sum(line => line.amount)
-    paid = total - matching.allocate(lines, sale.vouchers).due()
+    paid = total - matching.allocate(lines, sale.vouchers).allocation.due()
     output.add("Basket {sale.id}: {total}, of which vouchers pay {paid}\n")
   }
 

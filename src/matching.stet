@@ -5,6 +5,7 @@
 import ./allocation { Allocation, may_pay_for }
 import ./basket { Line, Share, Voucher }
 import ./money { Amount }
+import ./optimum { Optimum }
 
 // A voucher pays more toward a line.
 type Step { voucher: Size, line: Size }
@@ -127,9 +128,13 @@ fn search(lines: [Line], vouchers: [Voucher]) -> Search {
   state
 }
 
-pub fn allocate(lines: [Line], vouchers: [Voucher]) -> Allocation {
-  claim result.lines == lines and result.vouchers == vouchers
+// The search isn't proved, so its answer is checked on every call.
+pub fn allocate(lines: [Line], vouchers: [Voucher]) -> Optimum {
+  claim result.allocation.lines == lines and result.allocation.vouchers == vouchers
 
-  Allocation.checked(lines, vouchers, search(lines, vouchers).shares())
+  found = search(lines, vouchers)
+  allowed = Allocation.checked(lines, vouchers, found.shares())
     else panic("the matching broke a voucher's rules")
+  Optimum.checked(allowed, found.stuck.map(at => vouchers[at]))
+    else panic("the matching stopped before vouchers paid all that they can")
 }

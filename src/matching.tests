@@ -2,20 +2,24 @@ import random
 import ./old_register
 import ./samples { DrawnLine, DrawnVoucher, Good, bread, dairy, grocery, milk, share }
 
+fn match_up(lines: [Line], vouchers: [Voucher]) -> Allocation {
+  allocate(lines, vouchers).allocation
+}
+
 test "a broad voucher makes room for a narrow one" {
-  expect allocate([milk(3), bread(3)], [grocery(3), dairy(3)]).shares
+  expect match_up([milk(3), bread(3)], [grocery(3), dairy(3)]).shares
     == [share(0, 1, 3), share(1, 0, 3)]
 }
 
 test "no more value moves than the other goods can take" {
-  made = allocate([milk(3), bread(1)], [grocery(3), dairy(3)])
+  made = match_up([milk(3), bread(1)], [grocery(3), dairy(3)])
   expect made.shares == [share(0, 0, 2), share(0, 1, 1), share(1, 0, 1)]
   expect made.unused == [0, 2]
 }
 
 test "a voucher doesn't move onto an item that it excludes" {
   no_bread = Voucher { ..grocery(3), excludes: ["Bread"] }
-  expect allocate([milk(3), bread(3)], [no_bread, dairy(3)]).shares == [share(0, 0, 3)]
+  expect match_up([milk(3), bread(3)], [no_bread, dairy(3)]).shares == [share(0, 0, 3)]
 }
 
 test "room is made through a long chain of vouchers" {
@@ -23,7 +27,7 @@ test "room is made through a long chain of vouchers" {
   var vouchers = List.filled_by(199, at => Voucher { ..dairy(1), covers: ["{at}", "{at + 1}"] })
   vouchers.push(Voucher { ..dairy(1), covers: ["0"] })
   expect old_register.allocate(lines, vouchers).due() == 1
-  expect allocate(lines, vouchers).due() == 0
+  expect match_up(lines, vouchers).due() == 0
 }
 
 // A slow model, by Hall's theorem: what's left to pay is the most by which any set of goods costs
@@ -49,9 +53,9 @@ fn accepts(voucher: DrawnVoucher, good: Good) -> Bool {
 fn check_basket(drawn_lines: [DrawnLine], drawn_vouchers: [DrawnVoucher]) -> Bool {
   lines = drawn_lines.map(drawn => drawn.line())
   vouchers = drawn_vouchers.map(drawn => drawn.voucher())
-  matched = allocate(lines, vouchers)
+  matched = match_up(lines, vouchers)
   expect matched.due().units == least_due_cents(drawn_lines, drawn_vouchers)
-  expect allocate(lines.reversed(), vouchers.reversed()).due() == matched.due()
+  expect match_up(lines.reversed(), vouchers.reversed()).due() == matched.due()
 
   // The explanation relies on these.
   scanned = old_register.allocate(lines, vouchers)
