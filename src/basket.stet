@@ -31,6 +31,9 @@ pub data Voucher {
 // What one voucher pays toward one line. Each is named by its position in the basket.
 pub data Share { voucher: Size, line: Size, amount: Amount }
 
+// `limit` is the most that the customer lets the card be charged.
+pub data Card { name: Text, limit: Amount }
+
 pub data Basket { id: Text, items: List<Item>, vouchers: List<Voucher> = [] }
 
 pub Basket is Json
