@@ -50,6 +50,8 @@ pub type Allocation {
   claim every at, line in @lines {
     @unpaid[at].units == line.amount.units - paid_toward(@shares, at)
   }
+  claim @unpaid.sum(amount => amount.units)
+    == @lines.sum(line => line.amount.units) - paid_in_all(@shares)
 
 // This is the only way to make an Allocation, so the C module's shares have to pass here too.
 pub fn Allocation.checked(lines: [Line], vouchers: [Voucher], shares: [Share]) -> Allocation? {
@@ -70,6 +72,9 @@ pub fn Allocation.checked(lines: [Line], vouchers: [Voucher], shares: [Share]) -
       unpaid[at].units == line.amount.units - paid_toward(shares[..done], at)
     }
 
+    invariant unpaid.sum(amount => amount.units)
+      == lines.sum(line => line.amount.units) - paid_in_all(shares[..done])
+
     if not may_pay_for(try vouchers.get(share.voucher), try lines.get(share.line)) { return none }
     if share.amount > unused[share.voucher] or share.amount > unpaid[share.line] { return none }
     unused[share.voucher] -= share.amount
@@ -80,4 +85,8 @@ pub fn Allocation.checked(lines: [Line], vouchers: [Voucher], shares: [Share]) -
 }
 
 // What's owed once the vouchers have paid.
-pub fn Allocation.due(self) -> Amount { @unpaid.sum() }
+pub fn Allocation.due(self) -> Amount {
+  claim result.units == @lines.sum(line => line.amount.units) - paid_in_all(@shares)
+
+  @unpaid.sum()
+}
