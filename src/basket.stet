@@ -34,7 +34,13 @@ pub data Share { voucher: Size, line: Size, amount: Amount }
 // `limit` is the most that the customer lets the card be charged.
 pub data Card { name: Text, limit: Amount }
 
-pub data Basket { id: Text, items: List<Item>, vouchers: List<Voucher> = [] }
+pub data Basket {
+  id: Text,
+  items: List<Item>,
+  vouchers: List<Voucher> = [],
+  cards: List<Card> = [],
+  cash: Amount = 0,
+}
 
 pub Basket is Json
 

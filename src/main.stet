@@ -1,17 +1,20 @@
 // split-payments [FILE]
 //
-// Reads baskets from the named file, or standard input if there's none, and prints their totals.
+// Reads baskets from the named file, or standard input if there's none, and prints overcharges.
 import cli
 import io
 import system
 import ./basket
-import ./matching
-import ./old_register { OldRegister }
+import ./comparison { Comparison }
+import ./tender { Coin }
 
-// Prices each basket.
-data Options { file: cli.File? }
+// Compares how the old register and the new one take payment for each basket.
+data Options {
+  file: cli.File?,    // a JSON list of baskets, or else standard input
+  coin: Coin = 0.05,  // the smallest coin, which cash is rounded to
+}
 
-Options is cli.Cli { file as "FILE" }
+Options is cli.Cli { file as "FILE", coin as "--coin AMOUNT" }
 
 type Failure = bad_input(Text) | read_failed(Text) | write_failed(Text)
 
@@ -27,13 +30,11 @@ fn run(options: Options) {
   // Nothing is printed until every basket has been accepted.
   var output = ""
   for sale in baskets {
-    lines = OldRegister.price(sale.items) catch _ {
-      fail Failure.bad_input("basket {sale.id}: the total is too large")
+    compared = Comparison.of(sale, options.coin) catch refusal {
+      fail Failure.bad_input("basket {sale.id}: {refusal.message}")
     }
 
-    total = lines.sum(line => line.amount)
-    paid = total - matching.allocate(lines, sale.vouchers).allocation.due()
-    output.add("Basket {sale.id}: {total}, of which vouchers pay {paid}\n")
+    output.add("Basket {sale.id}: overcharged by {compared.overcharge()}\n")
   }
 
   io.with_stdout(add => add(output)) catch e {

@@ -15,7 +15,7 @@ fn with_item(fields: Str) -> Text {
 test "a basket is priced" with scenarios {
   with_tool(() => {
     expect run_command("", input: with_item(`"price": 1.25, "quantity": 2`))
-      == CommandResult { stdout: "Basket 7: 2.50, of which vouchers pay 0.00\n" }
+      == CommandResult { stdout: "Basket 7: overcharged by 0.00\n" }
   })
 }
 

@@ -3,4 +3,4 @@
 set -eu
 
 echo '[{"id": "7", "items": [{"name": "Milk", "category": "dairy", "price": 1.25}]}]' > in
-test "$("$PROGRAM" in)" = 'Basket 7: 1.25, of which vouchers pay 0.00'
+test "$("$PROGRAM" in)" = 'Basket 7: overcharged by 0.00'
