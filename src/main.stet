@@ -1,11 +1,12 @@
-// split-payments [FILE]
+// split-payments [--coin AMOUNT] [FILE]
 //
-// Reads baskets from the named file, or standard input if there's none, and prints overcharges.
+// Reads baskets, and prints the old register's receipt and the new one for each.
 import cli
 import io
 import system
 import ./basket
 import ./comparison { Comparison }
+import ./printing
 import ./tender { Coin }
 
 // Compares how the old register and the new one take payment for each basket.
@@ -34,7 +35,7 @@ fn run(options: Options) {
       fail Failure.bad_input("basket {sale.id}: {refusal.message}")
     }
 
-    output.add("Basket {sale.id}: overcharged by {compared.overcharge()}\n")
+    output.add(printing.receipts(sale.id, compared))
   }
 
   io.with_stdout(add => add(output)) catch e {

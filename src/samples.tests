@@ -1,5 +1,5 @@
 // Goods and vouchers that several modules' tests use.
-import ./basket { Line, Share, Voucher }
+import ./basket { Item, Line, Share, Voucher }
 import ./money { Amount, Money }
 
 pub fn line(name: Str, category: Str, amount: Amount) -> Line {
@@ -31,6 +31,10 @@ pub data DrawnLine { good: Good, cents: FewCents }
 pub data DrawnVoucher { cents: FewCents, covers: (Good, Good), excludes: Good? }
 
 pub fn DrawnLine.line(self) -> Line { line(@good.name, @good.category, Money.units(@cents)) }
+
+pub fn DrawnLine.item(self) -> Item {
+  Item { name: @good.name, category: @good.category, price: Money.units(@cents) }
+}
 
 pub fn DrawnVoucher.voucher(self) -> Voucher {
   Voucher {

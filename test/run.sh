@@ -3,4 +3,5 @@
 set -eu
 
 echo '[{"id": "7", "items": [{"name": "Milk", "category": "dairy", "price": 1.25}]}]' > in
-test "$("$PROGRAM" in)" = 'Basket 7: overcharged by 0.00'
+"$PROGRAM" in > out
+test "$(grep -c 'Left to pay  *1.25$' out)" = 2

@@ -1,0 +1,61 @@
+// Receipts as text.
+import printf { replace_control_chars }
+import unicode
+import ./basket { Line, Voucher }
+import ./comparison { Comparison }
+import ./money { Money }
+import ./receipt { Receipt }
+
+// Vouchers often share a name, so each gets its number in the order scanned.
+pub fn voucher_label(vouchers: [Voucher], at: Size) -> Text {
+  "Voucher {at + 1} ({vouchers[at].name})"
+}
+
+pub fn line_label(line: Line) -> Text {
+  if line.quantity == 1 { line.name } else { "{line.name} x{line.quantity}" }
+}
+
+// From the total down, the last column adds up to what's left to pay.
+fn entry(label: Str, amount: Money) -> List<Text> { ["  {label}", "", "{amount}"] }
+
+fn detail(label: Str, amount: Money) -> List<Text> { ["    {label}", "{amount}"] }
+
+fn receipt_rows(title: Str, receipt: Receipt) -> List<List<Text>> {
+  paid = receipt.allocation
+  var rows: List<List<Text>> = [[title]]
+  for line in paid.lines { rows.push(entry(line_label(line), line.amount)) }
+  rows.push(entry("Total", receipt.total()))
+
+  shares = paid.shares.group_by(share => share.voucher)
+  for at, voucher in paid.vouchers {
+    unused = paid.unused[at]
+    rows.push(entry(voucher_label(paid.vouchers, at), unused - voucher.value))
+    if shares.get(at) is some(own) {
+      for share in own {
+        rows.push(detail("for {line_label(paid.lines[share.line])}", share.amount))
+      }
+    }
+
+    if unused > 0 { rows.push(detail("unused", unused)) }
+  }
+
+  for at, card in receipt.cards { rows.push(entry("Card ({card.name})", -receipt.charges[at])) }
+
+  cash = receipt.cash
+  if cash.handed_over > 0 {
+    rows.push(entry("Cash rounding", cash.rounding))
+    rows.push(entry("Cash", -cash.handed_over))
+    rows.push(entry("Change", cash.change))
+  }
+
+  rows.push(entry("Left to pay", cash.left_to_pay))
+  rows
+}
+
+// The receipts share a table, so that their columns line up.
+pub fn receipts(id: Str, compared: Comparison) -> Text {
+  var rows = receipt_rows("Old receipt", compared.old_receipt)
+  rows.push([])
+  rows.append(receipt_rows("New receipt", compared.new_receipt))
+  "Basket {replace_control_chars(id)}\n\n" + unicode.format_table(rows, [:left, :right, :right])
+}
