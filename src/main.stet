@@ -1,11 +1,13 @@
 // split-payments [--coin AMOUNT] [FILE]
 //
-// Reads baskets, and prints the old register's receipt and the new one for each.
+// Reads baskets, and prints the old register's receipt and the new one for each, and why they
+// differ.
 import cli
 import io
 import system
 import ./basket
 import ./comparison { Comparison }
+import ./explanation
 import ./printing
 import ./tender { Coin }
 
@@ -35,7 +37,7 @@ fn run(options: Options) {
       fail Failure.bad_input("basket {sale.id}: {refusal.message}")
     }
 
-    output.add(printing.receipts(sale.id, compared))
+    output.add("{printing.receipts(sale.id, compared)}\n{explanation.explain(compared)}\n")
   }
 
   io.with_stdout(add => add(output)) catch e {

@@ -15,8 +15,10 @@ fn with_item(fields: Str) -> Text {
 test "a basket is priced" with scenarios {
   with_tool(() => {
     receipt = "  Milk x2        2.50\n  Total          2.50\n  Left to pay    2.50\n"
-    expect run_command("", input: with_item(`"price": 1.25, "quantity": 2`))
-      == CommandResult { stdout: "Basket 7\n\nOld receipt\n{receipt}\nNew receipt\n{receipt}" }
+    expect run_command("", input: with_item(`"price": 1.25, "quantity": 2`)) == CommandResult {
+      stdout: "Basket 7\n\nOld receipt\n{receipt}\nNew receipt\n{receipt}\n"
+        + "The old routine demanded nothing more.\n\n",
+    }
   })
 }
 

@@ -1,0 +1,74 @@
+// Says why the old routine demanded more.
+//
+// The matching starts from the old routine's choices and only moves value to make room for more.
+// So every difference between the two allocations is part of the reason.
+import printf { replace_control_chars }
+import ./allocation { Allocation }
+import ./comparison { Comparison }
+import ./money { Amount }
+import ./printing { line_label, voucher_label }
+
+// For each voucher, what it pays toward each line.
+fn amounts_by_voucher(paid: Allocation) -> List<Map<Size, Amount>> {
+  var amounts = paid.vouchers.map(_ => Map<Size, Amount>())
+  for share in paid.shares {
+    amounts[share.voucher].get_or_insert(share.line, 0) += share.amount
+  }
+
+  amounts
+}
+
+// Lists the lines that get more from `these` than from `those`, as in "2.00 on Milk".
+fn excess(these: Map<Size, Amount>, those: Map<Size, Amount>, paid: Allocation) -> List<Text> {
+  these.filter_map((line, amount) => {
+    more = amount - (those.get(line) else 0)
+    if more > 0 { "{more} on {line_label(paid.lines[line])}" } else { none }
+  })
+}
+
+// Has a sentence for each voucher that the two routines spent differently.
+fn voucher_reasons(scanned: Allocation, matched: Allocation) -> List<Text> {
+  old_amounts = amounts_by_voucher(scanned)
+  new_amounts = amounts_by_voucher(matched)
+  var reasons = List<Text>()
+  for at in 0..scanned.vouchers.size {
+    misspent = excess(old_amounts[at], new_amounts[at], scanned)
+    stranded = scanned.unused[at] - matched.unused[at]
+    var faults = List<Text>()
+    if not misspent.is_empty() {
+      faults.push("spent {misspent.join(", ")}, which other vouchers could pay")
+    }
+
+    if stranded > 0 {
+      faults.push("had {stranded} to spare once its goods were paid for")
+    }
+
+    if faults.is_empty() { continue }
+
+    label = voucher_label(scanned.vouchers, at)
+    moved = excess(new_amounts[at], old_amounts[at], matched).join(", ")
+    reasons.push("{label} {faults.join(", and ")}. It now spends {moved} instead.")
+  }
+
+  reasons
+}
+
+pub fn explain(compared: Comparison) -> Text {
+  overcharge = compared.overcharge()
+  shortfall = compared.voucher_shortfall()
+  var text = if overcharge > 0 {
+    "The old routine demanded {overcharge} more.\n"
+  } else {
+    "The old routine demanded nothing more.\n"
+  }
+
+  for reason in voucher_reasons(compared.old_receipt.allocation, compared.new_receipt.allocation) {
+    text.add("  {replace_control_chars(reason)}\n")
+  }
+
+  if overcharge != shortfall {
+    text.add("  Its vouchers paid {shortfall} less, which cash rounding made {overcharge}.\n")
+  }
+
+  text
+}
