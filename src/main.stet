@@ -1,20 +1,19 @@
-// split-payments [--coin AMOUNT] [FILE]
+// split-payments [--coin AMOUNT] [--overcharged] [FILE]
 //
 // Reads baskets, and prints the old register's receipt and the new one for each, and why they
 // differ.
 import cli
 import io
 import system
+import ./audit
 import ./basket
-import ./comparison { Comparison }
-import ./explanation
-import ./printing
 import ./tender { Coin }
 
 // Compares how the old register and the new one take payment for each basket.
 data Options {
   file: cli.File?,    // a JSON list of baskets, or else standard input
   coin: Coin = 0.05,  // the smallest coin, which cash is rounded to
+  overcharged: Bool,  // show only the baskets where the old routine demanded more
 }
 
 Options is cli.Cli { file as "FILE", coin as "--coin AMOUNT" }
@@ -30,14 +29,8 @@ fn run(options: Options) {
   input = read_input(options.file) catch e { fail Failure.read_failed("{e}") }
   baskets = basket.parse(input) catch e { fail Failure.bad_input("{e}") }
 
-  // Nothing is printed until every basket has been accepted.
-  var output = ""
-  for sale in baskets {
-    compared = Comparison.of(sale, options.coin) catch refusal {
-      fail Failure.bad_input("basket {sale.id}: {refusal.message}")
-    }
-
-    output.add("{printing.receipts(sale.id, compared)}\n{explanation.explain(compared)}\n")
+  output = audit.report(baskets, options.coin, options.overcharged) catch refused {
+    fail Failure.bad_input("basket {refused.id}: {refused.reason}")
   }
 
   io.with_stdout(add => add(output)) catch e {

@@ -17,7 +17,8 @@ test "a basket is priced" with scenarios {
     receipt = "  Milk x2        2.50\n  Total          2.50\n  Left to pay    2.50\n"
     expect run_command("", input: with_item(`"price": 1.25, "quantity": 2`)) == CommandResult {
       stdout: "Basket 7\n\nOld receipt\n{receipt}\nNew receipt\n{receipt}\n"
-        + "The old routine demanded nothing more.\n\n",
+        + "The old routine demanded nothing more.\n\n"
+        + "Overcharged: 0 of 1 basket, by 0.00 in all.\n",
     }
   })
 }
@@ -43,5 +44,36 @@ test "a missing file is reported" with scenarios {
   with_tool(() => {
     expect run_command("x")
       == CommandResult { exit_code: 2, stderr: "split-payments: \"x\": no such file or folder\n" }
+  })
+}
+
+const sample: [u8] = embed "../examples/baskets.json"
+
+test "the sample's overcharged basket is found" with scenarios {
+  scenarios.run(main, autostart: false, files: [("in", sample.utf8_lossy())], () => {
+    found = run_command("--overcharged in").stdout
+    expect found.starts_with("Basket 1042\n") and found.count("Old receipt") == 1
+    expect found.ends_with("Overcharged: 1 of 3 baskets, by 2.00 in all.\n")
+    expect run_command("in").stdout.count("Old receipt") == 3
+  })
+}
+
+test "the coin decides the rounding, and which cash can be handed over" with scenarios {
+  input =
+    `[{"id": "7", "items": [{"name": "Gum", "category": "sweets", "price": 0.44}], "cash": 0.50}]`
+  with_tool(() => {
+    expect run_command("", input: input).stdout.contains("Cash rounding     0.01")
+    expect run_command("--coin 0.10", input: input).stdout.contains("Cash rounding    -0.04")
+    expect run_command("--coin 1", input: input)
+      == refusal("basket 7: the cash isn't a multiple of the smallest coin")
+    expect run_command("--coin 0", input: input).exit_code == 2
+  })
+}
+
+test "a misspelled exclusion is refused, and not ignored" with scenarios {
+  input = `[{"id": "7", "items": [], "vouchers": [{"name": "V", "value": 1, "covers": [], "exclude": []}]}]`
+  with_tool(() => {
+    expect run_command("", input: input)
+      == refusal(`"[0].vouchers[0]": line 1: exclude isn't allowed here. Did you mean excludes?`)
   })
 }

@@ -1,0 +1,30 @@
+// Goes through a list of baskets, and finds those that the old routine overcharged.
+import ./basket { Basket }
+import ./comparison { Comparison }
+import ./explanation
+import ./money { Money }
+import ./printing
+import ./tender { Coin }
+
+pub data RefusedBasket { id: Text, reason: Text }
+
+// Fails if any basket is refused, so that a summary never leaves one out.
+pub fn report(baskets: [Basket], coin: Coin, only_overcharged: Bool) -> Text {
+  var text = "", overcharged = 0, total: Money = 0
+  for sale in baskets {
+    compared = Comparison.of(sale, coin) catch refusal {
+      fail RefusedBasket { id: sale.id, reason: refusal.message }
+    }
+
+    overcharge = compared.overcharge()
+    total = total.checked_add(overcharge)
+      else fail RefusedBasket { id: sale.id, reason: "the sum of the overcharges is too large" }
+    if overcharge > 0 { overcharged += 1 } else if only_overcharged { continue }
+
+    text.add("{printing.receipts(sale.id, compared)}\n{explanation.explain(compared)}\n")
+  }
+
+  checked = baskets.size.with_noun("basket", "baskets")
+  text.add("Overcharged: {overcharged.with_commas()} of {checked}, by {total} in all.\n")
+  text
+}
