@@ -1,5 +1,6 @@
 // One basket, paid for by the old routine and by the new one.
-import ./basket { Basket }
+import ./allocation { Allocation, is_allowed, paid_in_all }
+import ./basket { Basket, Share }
 import ./matching
 import ./money { Amount, Money }
 import ./old_register { OldRegister }
@@ -16,7 +17,28 @@ pub type Comparison { pub readonly old_receipt: Receipt, pub readonly new_receip
   claim @new_receipt.allocation.lines == @old_receipt.allocation.lines
   claim cost(@new_receipt) <= cost(@old_receipt)
 
+spec fn is_paid_with(receipt: Receipt, sale: Basket) -> Bool {
+  receipt.allocation.vouchers == sale.vouchers
+    and receipt.cards == sale.cards
+    and receipt.cash.handed_over == sale.cash
+}
+
+// No other way of spending the same vouchers on the same goods pays more.
+spec fn is_unbeatable(paid: Allocation) -> Bool {
+  every shares: List<Share> {
+    if is_allowed(paid.lines, paid.vouchers, shares) {
+      paid_in_all(shares) <= paid_in_all(paid.shares)
+    }
+  }
+}
+
 pub fn Comparison.of(sale: Basket, coin: Coin) -> Comparison {
+  claim if succeeds {
+    is_paid_with(result.old_receipt, sale) and is_paid_with(result.new_receipt, sale)
+  }
+
+  claim if succeeds { is_unbeatable(result.new_receipt.allocation) }
+
   if sale.cash.units % coin.units != 0 { fail Refusal.uneven_cash }
   cash = Cash { amount: sale.cash, coin }
   lines = OldRegister.price(sale.items) catch _ { fail Refusal.total_too_large }
@@ -24,6 +46,13 @@ pub fn Comparison.of(sale: Basket, coin: Coin) -> Comparison {
   scanned = old_register.allocate(lines, sale.vouchers)
   matched = matching.allocate(lines, sale.vouchers)
   proof optimum.nothing_pays_more(matched, scanned.shares)
+  prove every shares: List<Share> {
+    if is_allowed(lines, sale.vouchers, shares) {
+      paid_in_all(shares) <= paid_in_all(matched.allocation.shares)
+    }
+  } by {
+    optimum.nothing_pays_more(matched, shares)
+  }
 
   Comparison {
     old_receipt: Receipt(scanned, sale.cards, cash),
