@@ -12,3 +12,15 @@
 4. My payments, less change and adjusted for cash rounding, plus anything left to pay, equal the basket's total exactly.
 5. My vouchers pay as much as they possibly can, so the new receipt never costs me more than the old one.
 6. The prices are the old register's, on both receipts.
+
+## Other rules
+- A line's discount comes off first, and tax is added to the rest. Each is rounded once for the whole line, with half a cent going up.
+- A voucher can pay for part of an item, and for its tax.
+- Names and categories are compared exactly, so `beer` doesn't exclude `Beer`.
+- Vouchers pay first, then cards in the order scanned, and then cash.
+- Only cash that finishes the sale is rounded. If there's none, or too little, what's left to pay is exact.
+- Cash has to be a multiple of the smallest coin.
+- The new receipt differs from the old one only where that lets vouchers pay more, and no voucher pays less than it did. So when vouchers are worth more than their goods, which of them has value unused can depend on the order scanned.
+- A basket is overcharged if it cost more after cash rounding, counting what's left to pay. A difference that rounding hides is explained, but isn't counted.
+- One mistake in the input, such as an unknown field, refuses the whole file, and no receipt is printed.
+- A total, or a line before its discount, that doesn't fit in a 64-bit count of cents is refused.
