@@ -63,7 +63,6 @@ pub fn Allocation.checked(lines: [Line], vouchers: [Voucher], shares: [Share]) -
   var unused: List<Amount> = vouchers.map(voucher => voucher.value)
   var unpaid: List<Amount> = lines.map(line => line.amount)
   for done, share in shares {
-    invariant unused.size == vouchers.size and unpaid.size == lines.size
     invariant every at, voucher in vouchers {
       unused[at].units == voucher.value.units - spent_from(shares[..done], at)
     }

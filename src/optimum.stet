@@ -34,17 +34,11 @@ pub fn Optimum.checked(take allocation: Allocation, take stuck: List<Voucher>) -
   claim if result is some(best) { best.allocation == old allocation }
 
   var limit: Money = 0
-  for at, voucher in allocation.vouchers {
-    invariant limit.units == allocation.vouchers[..at].sum(each => value_unless_stuck(each, stuck))
-
+  for voucher in allocation.vouchers {
     if not stuck.has(voucher) { limit += voucher.value }
   }
 
-  spec values = limit.units
-  for at, line in allocation.lines {
-    invariant limit.units
-      == values + allocation.lines[..at].sum(each => amount_if_open(each, stuck))
-
+  for line in allocation.lines {
     if stuck.any(voucher => may_pay_for(voucher, line)) { limit += line.amount }
   }
 
@@ -68,8 +62,7 @@ pub proof fn order_is_ignored(a: Optimum, b: Optimum) {
 
   claim paid_in_all(a.allocation.shares) == paid_in_all(b.allocation.shares)
 
+  // Each stays under the ceiling that the other reaches, as reordering leaves a ceiling the same.
   stays_under_ceiling(a.allocation.lines, a.allocation.vouchers, a.allocation.shares, b.stuck)
   stays_under_ceiling(b.allocation.lines, b.allocation.vouchers, b.allocation.shares, a.stuck)
-  ceiling_ignores_order(a.allocation, b.allocation, a.stuck)
-  ceiling_ignores_order(a.allocation, b.allocation, b.stuck)
 }

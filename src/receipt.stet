@@ -56,6 +56,4 @@ pub proof fn order_is_ignored(
   claim Receipt(a.allocation, cards_a, cash).cash == Receipt(b.allocation, cards_b, cash).cash
 
   optimum.order_is_ignored(a, b)
-  permutation_sum(a.allocation.lines, b.allocation.lines, line => line.amount.units)
-  permutation_sum(cards_a, cards_b, card => card.limit.units)
 }

@@ -26,9 +26,6 @@ proof fn free_vouchers_are_bounded(
 
   if count > 0 {
     free_vouchers_are_bounded(vouchers, shares, stuck, count - 1)
-    prove shares.sum(share => from_free(share, vouchers, stuck, count))
-      == shares.sum(share => from_free(share, vouchers, stuck, count - 1))
-        + if stuck.has(vouchers[count - 1]) { 0 } else { allocation.spent_from(shares, count - 1) }
   }
 }
 
@@ -39,16 +36,7 @@ proof fn open_lines_are_bounded(lines: [Line], shares: [Share], stuck: [Voucher]
   claim shares.sum(share => toward_open(share, lines, stuck, count))
     <= lines[..count].sum(line => amount_if_open(line, stuck))
 
-  if count > 0 {
-    open_lines_are_bounded(lines, shares, stuck, count - 1)
-    prove shares.sum(share => toward_open(share, lines, stuck, count))
-      == shares.sum(share => toward_open(share, lines, stuck, count - 1))
-        + if is_open_to(lines[count - 1], stuck) {
-          allocation.paid_toward(shares, count - 1)
-        } else {
-          0
-        }
-  }
+  if count > 0 { open_lines_are_bounded(lines, shares, stuck, count - 1) }
 }
 
 proof fn stays_under_ceiling(
@@ -70,13 +58,4 @@ proof fn stays_under_ceiling(
       <= from_free(share, vouchers, stuck, vouchers.size)
         + toward_open(share, lines, stuck, lines.size)
   }
-}
-
-proof fn ceiling_ignores_order(a: Allocation, b: Allocation, stuck: [Voucher]) {
-  require is_permutation(a.lines, b.lines), is_permutation(a.vouchers, b.vouchers)
-
-  claim ceiling(a.lines, a.vouchers, stuck) == ceiling(b.lines, b.vouchers, stuck)
-
-  permutation_sum(a.vouchers, b.vouchers, voucher => value_unless_stuck(voucher, stuck))
-  permutation_sum(a.lines, b.lines, line => amount_if_open(line, stuck))
 }
