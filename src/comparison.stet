@@ -17,10 +17,11 @@ pub type Comparison { pub readonly old_receipt: Receipt, pub readonly new_receip
   claim @new_receipt.allocation.lines == @old_receipt.allocation.lines
   claim cost(@new_receipt) <= cost(@old_receipt)
 
-spec fn is_paid_with(receipt: Receipt, sale: Basket) -> Bool {
+spec fn is_paid_with(receipt: Receipt, sale: Basket, coin: Coin) -> Bool {
   receipt.allocation.vouchers == sale.vouchers
     and receipt.cards == sale.cards
     and receipt.cash.handed_over == sale.cash
+    and -coin.units < 2 * receipt.cash.rounding.units <= coin.units
 }
 
 // No other way of spending the same vouchers on the same goods pays more.
@@ -34,7 +35,7 @@ spec fn is_unbeatable(paid: Allocation) -> Bool {
 
 pub fn Comparison.of(sale: Basket, coin: Coin) -> Comparison {
   claim if succeeds {
-    is_paid_with(result.old_receipt, sale) and is_paid_with(result.new_receipt, sale)
+    is_paid_with(result.old_receipt, sale, coin) and is_paid_with(result.new_receipt, sale, coin)
   }
 
   claim if succeeds { is_unbeatable(result.new_receipt.allocation) }

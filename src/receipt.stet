@@ -15,8 +15,9 @@ pub type Receipt {
   claim paid_in_all(@allocation.shares) + cost(self) - @cash.rounding.units
     == @allocation.lines.sum(line => line.amount.units)
 
-  // Change comes out of cash alone.
+  // Change comes out of cash alone, and only once the sale is paid for.
   claim @cash.change <= @cash.handed_over
+  claim @cash.change == 0 or @cash.left_to_pay == 0
 
   claim @charges.size == @cards.size and every at, card in @cards { @charges[at] <= card.limit }
 
