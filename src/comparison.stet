@@ -3,8 +3,9 @@ import ./allocation { Allocation, is_allowed, paid_in_all }
 import ./basket { Basket, Share }
 import ./matching
 import ./money { Amount, Money }
-import ./old_register { OldRegister }
+import ./old_register
 import ./optimum
+import ./pricing { are_lines_for }
 import ./receipt { Receipt, cost }
 import ./tender { Cash, Coin }
 
@@ -18,10 +19,21 @@ pub type Comparison { pub readonly old_receipt: Receipt, pub readonly new_receip
   claim cost(@new_receipt) <= cost(@old_receipt)
 
 spec fn is_paid_with(receipt: Receipt, sale: Basket, coin: Coin) -> Bool {
-  receipt.allocation.vouchers == sale.vouchers
+  are_lines_for(receipt.allocation.lines, sale.items)
+    and receipt.allocation.vouchers == sale.vouchers
     and receipt.cards == sale.cards
     and receipt.cash.handed_over == sale.cash
     and -coin.units < 2 * receipt.cash.rounding.units <= coin.units
+}
+
+// This reads the basket as it was scanned, and none of the receipt's copies of it.
+spec fn respects_exclusions(receipt: Receipt, sale: Basket) -> Bool {
+  every share in receipt.allocation.shares {
+    sale.vouchers.get(share.voucher) is some(voucher)
+      and sale.items.get(share.line) is some(item)
+      and voucher.covers.has(item.category)
+      and not voucher.excludes.has(item.name)
+  }
 }
 
 // No other way of spending the same vouchers on the same goods pays more.
@@ -38,11 +50,15 @@ pub fn Comparison.of(sale: Basket, coin: Coin) -> Comparison {
     is_paid_with(result.old_receipt, sale, coin) and is_paid_with(result.new_receipt, sale, coin)
   }
 
+  claim if succeeds {
+    respects_exclusions(result.old_receipt, sale) and respects_exclusions(result.new_receipt, sale)
+  }
+
   claim if succeeds { is_unbeatable(result.new_receipt.allocation) }
 
   if sale.cash.units % coin.units != 0 { fail Refusal.uneven_cash }
   cash = Cash { amount: sale.cash, coin }
-  lines = OldRegister.price(sale.items) catch _ { fail Refusal.total_too_large }
+  lines = old_register.price(sale.items) catch _ { fail Refusal.total_too_large }
 
   scanned = old_register.allocate(lines, sale.vouchers)
   matched = matching.allocate(lines, sale.vouchers)
