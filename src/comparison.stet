@@ -7,7 +7,7 @@ import ./old_register
 import ./optimum
 import ./pricing { are_lines_for }
 import ./receipt { Receipt, cost }
-import ./tender { Cash, Coin }
+import ./tender { Cash, CashPayment, Coin, are_charged_in_turn, is_taken_correctly }
 
 pub table Refusal | message: Str {
   total_too_large | "the total is too large"
@@ -24,6 +24,20 @@ spec fn is_paid_with(receipt: Receipt, sale: Basket, coin: Coin) -> Bool {
     and receipt.cards == sale.cards
     and receipt.cash.handed_over == sale.cash
     and -coin.units < 2 * receipt.cash.rounding.units <= coin.units
+}
+
+// Cards pay what the vouchers leave, and cash pays what the cards leave.
+spec fn takes_cards_then_cash(receipt: Receipt, sale: Basket, coin: Coin) -> Bool {
+  due = receipt.allocation.lines.sum(line => line.amount.units)
+    - paid_in_all(receipt.allocation.shares)
+  are_charged_in_turn(receipt.charges, due, sale.cards)
+    and is_taken_correctly(receipt.cash, due - receipt.charges.sum(charge => charge.units), coin)
+}
+
+// The cash that's kept and the change can both be counted out in coins.
+spec fn is_in_whole_coins(payment: CashPayment, coin: Coin) -> Bool {
+  (payment.handed_over.units - payment.change.units) % coin.units == 0
+    and payment.change.units % coin.units == 0
 }
 
 // This reads the basket as it was scanned, and none of the receipt's copies of it.
@@ -52,6 +66,16 @@ pub fn Comparison.of(sale: Basket, coin: Coin) -> Comparison {
 
   claim if succeeds {
     respects_exclusions(result.old_receipt, sale) and respects_exclusions(result.new_receipt, sale)
+  }
+
+  claim if succeeds {
+    takes_cards_then_cash(result.old_receipt, sale, coin)
+      and takes_cards_then_cash(result.new_receipt, sale, coin)
+  }
+
+  claim if succeeds {
+    is_in_whole_coins(result.old_receipt.cash, coin)
+      and is_in_whole_coins(result.new_receipt.cash, coin)
   }
 
   claim if succeeds { is_unbeatable(result.new_receipt.allocation) }

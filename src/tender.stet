@@ -14,11 +14,43 @@ pub data CashPayment {
   left_to_pay: Amount,
 }
 
+// Each card pays what the limits of the cards before it leave, up to its own.
+pub spec fn are_charged_in_turn(charges: [Amount], due: Int, cards: [Card]) -> Bool {
+  charges.size == cards.size and every at, card in cards {
+    charges[at].units
+      == min(card.limit.units, max(due - cards[..at].sum(earlier => earlier.limit.units), 0))
+  }
+}
+
+// A tie goes up.
+pub spec fn is_nearest_in_coins(cents: Int, owed: Int, coin: Coin) -> Bool {
+  cents % coin.units == 0 and -coin.units < 2 * (cents - owed) <= coin.units
+}
+
+// Cash is enough if it's short by less than half a coin, as that much is rounded away.
+pub spec fn is_enough(handed_over: Amount, owed: Int, coin: Coin) -> Bool {
+  handed_over > 0 and 2 * (owed - handed_over.units) < coin.units
+}
+
+// Cash that's enough finishes the sale, and the register keeps the nearest whole number of coins to
+// what's owed. Otherwise it keeps all of the cash, and the rest stays exact.
+pub spec fn is_taken_correctly(payment: CashPayment, owed: Int, coin: Coin) -> Bool {
+  kept = payment.handed_over.units - payment.change.units
+  if is_enough(payment.handed_over, owed, coin) {
+    payment.left_to_pay == 0
+      and is_nearest_in_coins(kept, owed, coin)
+      and payment.rounding.units == kept - owed
+  } else {
+    payment.change == 0 and payment.rounding == 0 and payment.left_to_pay.units == owed - kept
+  }
+}
+
 // Charges each card in turn, up to its limit, and returns the charges.
 pub fn charge_cards(due: Amount, cards: [Card]) -> List<Amount> {
   claim result.size == cards.size
   claim every at, card in cards { result[at] <= card.limit }
   claim result.sum(charge => charge.units) == min(due.units, cards.sum(card => card.limit.units))
+  claim are_charged_in_turn(result, due.units, cards)
 
   var charges = List<Amount>(), owed = due
   for card in cards {
@@ -49,6 +81,8 @@ pub fn pay_cash(owed: Amount, cash: Cash) -> CashPayment {
   claim result.left_to_pay == 0 or (result.change == 0 and result.rounding == 0)
   claim -cash.coin.units < 2 * result.rounding.units <= cash.coin.units
   claim if cash.amount == 0 { result.left_to_pay == owed }
+  claim is_taken_correctly(result, owed.units, cash.coin)
+  claim result.change.units % cash.coin.units == 0
 
   rounding = rounding_for(owed, cash.coin)
   surplus = cash.amount - owed
