@@ -4,7 +4,7 @@ import ./samples { bread, dairy, grocery, milk, share }
 
 fn item(price: Amount) -> Item { Item { name: "Milk", category: "dairy", price } }
 
-fn amount_of(item: Item) -> Amount { OldRegister.price([item])[0].amount }
+fn amount_of(item: Item) -> Amount { price([item])[0].amount }
 
 test "a line keeps its item's name, category and quantity" {
   expect OldRegister.price([Item { ..item(1.25), quantity: 3 }])
@@ -70,4 +70,19 @@ test "the order of scanning changes what vouchers pay" {
   expect OldRegister.apply_vouchers(lines, [grocery(3), dairy(3)]) == [share(0, 0, 3)]
   expect OldRegister.apply_vouchers(lines, [dairy(3), grocery(3)])
     == [share(0, 0, 3), share(1, 1, 3)]
+}
+
+// The check panics if it disagrees, so it has to agree on all that the input allows.
+test "the C module's line for any item passes the check" (any_item: Item) {
+  lines = OldRegister.price([any_item]) catch _ { return }
+  expect pricing.agrees(lines, [any_item])
+}
+
+test "the largest lines pass the check" {
+  most = item(Money.units(Int.max_value()))
+  highest_tax = basket.Percent.units(Int.max_value())
+  expect price([most])[0].amount == most.price
+  expect price([Item { ..most, percent_off: 50, tax_percent: 100 }])[0].amount == most.price - 0.01
+  expect price([Item { ..most, percent_off: 100, tax_percent: highest_tax }])[0].amount == 0
+  expect price([Item { ..item(0.01), tax_percent: highest_tax }])[0].amount == 922337203685.49
 }

@@ -21,3 +21,9 @@ test "a line with another name, category or quantity is refused" {
   expect not agrees([milk(3), Line { ..bread(4), category: "dairy" }], items)
   expect not agrees([milk(3), Line { ..bread(4), quantity: 2 }], items)
 }
+
+test "a line that's a cent out is refused" {
+  taxed = [Item { ..items[0], price: 10, percent_off: 25, tax_percent: 8.875 }]
+  expect agrees([milk(8.17)], taxed)
+  expect not agrees([milk(8.16)], taxed) and not agrees([milk(8.18)], taxed)
+}
