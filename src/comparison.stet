@@ -4,7 +4,7 @@ import ./basket { Basket, Share }
 import ./matching
 import ./money { Amount, Money }
 import ./old_register
-import ./optimum
+import ./optimum { Optimum }
 import ./pricing { are_lines_for }
 import ./receipt { Receipt, cost }
 import ./tender { Cash, CashPayment, Coin, are_charged_in_turn, is_taken_correctly }
@@ -14,7 +14,12 @@ pub table Refusal | message: Str {
   uneven_cash     | "the cash isn't a multiple of the smallest coin"
 }
 
-pub type Comparison { pub readonly old_receipt: Receipt, pub readonly new_receipt: Receipt }
+pub type Comparison {
+  pub readonly old_receipt: Receipt,
+  pub readonly new_receipt: Receipt,
+  evidence: ProofOnly<Optimum>,  // that the new receipt's vouchers pay all that they can
+}
+  claim @evidence.allocation == @new_receipt.allocation
   claim @new_receipt.allocation.lines == @old_receipt.allocation.lines
   claim cost(@new_receipt) <= cost(@old_receipt)
 
@@ -30,8 +35,10 @@ spec fn is_paid_with(receipt: Receipt, sale: Basket, coin: Coin) -> Bool {
 spec fn takes_cards_then_cash(receipt: Receipt, sale: Basket, coin: Coin) -> Bool {
   due = receipt.allocation.lines.sum(line => line.amount.units)
     - paid_in_all(receipt.allocation.shares)
+  charged = receipt.charges.sum(charge => charge.units)
   are_charged_in_turn(receipt.charges, due, sale.cards)
-    and is_taken_correctly(receipt.cash, due - receipt.charges.sum(charge => charge.units), coin)
+    and charged == min(due, sale.cards.sum(card => card.limit.units))
+    and is_taken_correctly(receipt.cash, due - charged, coin)
 }
 
 // The cash that's kept and the change can both be counted out in coins.
@@ -96,6 +103,7 @@ pub fn Comparison.of(sale: Basket, coin: Coin) -> Comparison {
   }
 
   Comparison {
+    evidence: proof_only(matched),
     old_receipt: Receipt(scanned, sale.cards, cash),
     new_receipt: Receipt(matched.allocation, sale.cards, cash),
   }
@@ -111,4 +119,33 @@ pub fn Comparison.overcharge(self) -> Amount {
   claim result.units == cost(@old_receipt) - cost(@new_receipt)
 
   @voucher_shortfall() + (@old_receipt.cash.rounding - @new_receipt.cash.rounding)
+}
+
+// The same goods and payments, scanned in any order.
+spec fn is_rescan(a: Basket, b: Basket) -> Bool {
+  is_permutation(a.items, b.items)
+    and is_permutation(a.vouchers, b.vouchers)
+    and is_permutation(a.cards, b.cards)
+    and a.cash == b.cash
+}
+
+// The new receipt's cost, and its rounding, change and what's left to pay, are the same in any
+// order of scanning. This is never run. It isn't a lemma only because a lemma can't call the C
+// module.
+pub fn order_is_ignored(a: Basket, b: Basket, coin: Coin) -> ProofOnly<Bool> {
+  proved require is_rescan(a, b)
+  claim if succeeds { result }
+
+  first = Comparison.of(a, coin)
+  second = Comparison.of(b, coin)
+  spec one = first.new_receipt
+  spec other = second.new_receipt
+  proof pricing.order_is_ignored(a.items, one.allocation.lines, b.items, other.allocation.lines)
+  proof optimum.order_is_ignored(first.evidence, second.evidence)
+  prove one.allocation.lines.sum(line => line.amount.units)
+    == other.allocation.lines.sum(line => line.amount.units)
+  prove a.cards.sum(card => card.limit.units) == b.cards.sum(card => card.limit.units)
+  prove one.charges.sum(charge => charge.units) == other.charges.sum(charge => charge.units)
+  prove one.cash == other.cash
+  proof_only(one.cash == other.cash and cost(one) == cost(other))
 }

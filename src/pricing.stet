@@ -3,6 +3,9 @@
 // The prices on a receipt come from the C module, and this only checks them. Nothing else can show
 // that C code gives an item the same price wherever it's scanned.
 import ./basket { Item, Line, Percent }
+import ./money { Money }
+
+part proofs/pricing
 
 const one_hundred_percent = 100_000  // in a Percent's units
 
@@ -53,4 +56,16 @@ pub fn agrees(lines: [Line], items: [Item]) -> Bool {
   }
 
   true
+}
+
+// The same items in another order have the same lines.
+pub proof fn order_is_ignored(items_a: [Item], lines_a: [Line], items_b: [Item], lines_b: [Line]) {
+  require are_lines_for(lines_a, items_a) and are_lines_for(lines_b, items_b)
+  require is_permutation(items_a, items_b)
+
+  claim is_permutation(lines_a, lines_b)
+
+  lines_follow_from_items(lines_a, items_a)
+  lines_follow_from_items(lines_b, items_b)
+  permutation_map(items_a, items_b, item => line_for(item))
 }
