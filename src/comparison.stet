@@ -3,7 +3,7 @@ import ./allocation { Allocation, is_allowed, paid_in_all }
 import ./basket { Basket, Share }
 import ./matching
 import ./money { Amount, Money }
-import ./old_register
+import ./old_register { OldRegister, TotalTooLarge }
 import ./optimum { Optimum }
 import ./pricing { are_lines_for }
 import ./receipt { Receipt, cost }
@@ -67,6 +67,10 @@ spec fn is_unbeatable(paid: Allocation) -> Bool {
 }
 
 pub fn Comparison.of(sale: Basket, coin: Coin) -> Comparison {
+  // There are only two reasons to refuse a basket.
+  claim (fails Refusal.uneven_cash) == (sale.cash.units % coin.units != 0)
+  claim (fails Refusal.total_too_large) == (OldRegister.price failed TotalTooLarge)
+
   claim if succeeds {
     is_paid_with(result.old_receipt, sale, coin) and is_paid_with(result.new_receipt, sale, coin)
   }
@@ -111,6 +115,9 @@ pub fn Comparison.of(sale: Basket, coin: Coin) -> Comparison {
 
 // How much less the vouchers paid under the old routine.
 pub fn Comparison.voucher_shortfall(self) -> Money {
+  claim result.units
+    == paid_in_all(@new_receipt.allocation.shares) - paid_in_all(@old_receipt.allocation.shares)
+
   @old_receipt.allocation.due() - @new_receipt.allocation.due()
 }
 

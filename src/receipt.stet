@@ -40,7 +40,11 @@ pub fn Receipt.new(take allocation: Allocation, cards: [Card], cash: Cash) -> Re
   Receipt { allocation, cards, charges, cash: payment }
 }
 
-pub fn Receipt.total(self) -> Amount { @allocation.lines.sum(line => line.amount) }
+pub fn Receipt.total(self) -> Amount {
+  claim result.units == @allocation.lines.sum(line => line.amount.units)
+
+  @allocation.lines.sum(line => line.amount)
+}
 
 // What's left to pay, the rounding and the change are the same in any order of scanning.
 pub proof fn order_is_ignored(
