@@ -1,6 +1,6 @@
 import random
 import ./old_register
-import ./samples { DrawnLine, DrawnVoucher, Good, bread, dairy, grocery, milk, share }
+import ./samples { DrawnLine, DrawnVoucher, Good, any_good, bread, dairy, grocery, milk, share }
 
 fn match_up(lines: [Line], vouchers: [Voucher]) -> Allocation {
   allocate(lines, vouchers).allocation
@@ -69,8 +69,6 @@ fn check_basket(drawn_lines: [DrawnLine], drawn_vouchers: [DrawnVoucher]) -> Boo
 test "the matching agrees with the model" (lines: List<DrawnLine>, vouchers: List<DrawnVoucher>) {
   _ = check_basket(lines, vouchers)
 }
-
-fn any_good(edit rng: random.Rng) -> Good { Good.all[rng.below(Good.all.size)] }
 
 // The old routine loses most often when the vouchers are worth about as much as the goods.
 test "the matching agrees with the model when vouchers only just cover the basket" {

@@ -1,5 +1,6 @@
 import ./basket { Basket, Card, Item }
-import ./samples { DrawnLine, DrawnVoucher, FewCents, dairy, grocery }
+import ./printed { PrintedReceipt, Row }
+import ./samples { DrawnBasket, DrawnLine, DrawnVoucher, FewCents, dairy, grocery }
 
 test "both receipts show every payment" {
   sale = Basket {
@@ -86,4 +87,67 @@ test "the printed figures add up" (
   }
 
   expect balanced == 2
+}
+
+fn label_of(item: Item) -> Text {
+  if item.quantity > 1 { "{item.name} x{item.quantity}" } else { item.name }
+}
+
+// What a customer could check with just the basket and the paper.
+fn check_against_basket(paper: PrintedReceipt, sale: Basket) {
+  expect paper.goods.map(row => row.label) == sale.items.map(item => label_of(item))
+  expect paper.total == paper.goods.sum(row => row.amount)
+  expect paper.cards.map(row => row.label) == sale.cards.map(card => "Card ({card.name})")
+  expect paper.cash == sale.cash
+
+  expect paper.vouchers.size == sale.vouchers.size
+  for at, voucher in sale.vouchers {
+    shown = paper.vouchers[at]
+    expect shown.label == "Voucher {at + 1} ({voucher.name})"
+    expect shown.spent.sum(row => row.amount) == shown.paid
+    expect shown.paid + shown.unused == voucher.value
+
+    eligible = sale.items.filter(item => {
+      voucher.covers.has(item.category) and not voucher.excludes.has(item.name)
+    })
+
+    for row in shown.spent {
+      expect row.amount > 0 and eligible.any(item => label_of(item) == row.label)
+    }
+  }
+
+  for row in paper.goods { expect paper.unpaid(row.label) >= 0 }
+}
+
+// The claims are about the receipt, so they reach the paper only if it has the same figures.
+fn check_against_receipt(paper: PrintedReceipt, receipt: Receipt, sale: Basket) {
+  paid = receipt.allocation
+  expect paper.goods.map(row => row.amount) == paid.lines.map(line => Money(line.amount))
+  for at, shown in paper.vouchers {
+    own = paid.shares.filter(share => share.voucher == at)
+    expect shown.spent
+      == own.map(share => Row { label: label_of(sale.items[share.line]), amount: share.amount })
+  }
+
+  expect paper.cards.map(row => row.amount) == receipt.charges.map(charge => Money(charge))
+  expect (paper.rounding, paper.change, paper.left_to_pay)
+    == (receipt.cash.rounding, receipt.cash.change, receipt.cash.left_to_pay)
+}
+
+fn check_rows(drawn: DrawnBasket) {
+  sale = drawn.basket()
+  compared = Comparison.of(sale, drawn.coin())
+  (old_paper, new_paper) = printed.read_receipts(receipts("7", compared))
+  check_against_basket(old_paper, sale)
+  check_against_basket(new_paper, sale)
+  check_against_receipt(old_paper, compared.old_receipt, sale)
+  check_against_receipt(new_paper, compared.new_receipt, sale)
+}
+
+test "each row names the right goods or payment, and the right amount" (drawn: DrawnBasket) {
+  check_rows(drawn)
+}
+
+test "each row is right when vouchers only just cover the basket" {
+  for drawn in samples.close_baskets(300) { check_rows(drawn) }
 }

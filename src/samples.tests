@@ -1,6 +1,8 @@
 // Goods and vouchers that several modules' tests use.
-import ./basket { Item, Line, Share, Voucher }
+import random
+import ./basket { Basket, Card, Item, Line, Share, Voucher }
 import ./money { Amount, Money }
+import ./tender { Coin }
 
 pub fn line(name: Str, category: Str, amount: Amount) -> Line {
   Line { name, category, quantity: 1, amount }
@@ -43,4 +45,67 @@ pub fn DrawnVoucher.voucher(self) -> Voucher {
     covers: [@covers.0.category, @covers.1.category],
     excludes: if @excludes is some(good) { [good.name] } else { [] },
   }
+}
+
+pub type FewUnits = Int where 1 <= it <= 3
+pub type CoinCents = Int where 1 <= it <= 10
+pub data DrawnItem { line: DrawnLine, quantity: FewUnits, is_on_sale: Bool, is_taxed: Bool }
+
+pub data DrawnBasket {
+  items: List<DrawnItem>,
+  vouchers: List<DrawnVoucher>,
+  limits: List<FewCents>,
+  coin_cents: CoinCents,
+  coins: FewCents,  // how many are handed over
+}
+
+fn DrawnItem.item(self) -> Item {
+  Item {
+    ..@line.item(),
+    quantity: @quantity,
+    percent_off: if @is_on_sale { 25 } else { 0 },
+    tax_percent: if @is_taxed { 8.875 } else { 0 },
+  }
+}
+
+pub fn DrawnBasket.coin(self) -> Coin { Money.units(@coin_cents) }
+
+// Vouchers and cards are named for their values, so that a row with the wrong name shows.
+pub fn DrawnBasket.basket(self) -> Basket {
+  Basket {
+    id: "7",
+    items: @items.map(drawn => drawn.item()),
+    vouchers: @vouchers.map(drawn => Voucher { ..drawn.voucher(), name: "Gift {drawn.cents}" }),
+    cards: @limits.map(cents => Card { name: "Visa {cents}", limit: Money.units(cents) }),
+    cash: Money.units(@coins * @coin_cents),
+  }
+}
+
+pub fn any_good(edit rng: random.Rng) -> Good { Good.all[rng.below(Good.all.size)] }
+
+// The vouchers are worth about as much as the goods, which is when the old routine loses most
+// often.
+fn close_basket(edit rng: random.Rng) -> DrawnBasket {
+  var items = List<DrawnItem>(), vouchers = List<DrawnVoucher>(), limits = List<FewCents>()
+  for _ in 0..7 {
+    items.push(DrawnItem {
+      line: DrawnLine { good: any_good(edit rng), cents: rng.below(8) },
+      quantity: rng.between(1, 3),
+      is_on_sale: rng.chance(0.2),
+      is_taxed: rng.chance(0.2),
+    })
+
+    covers = (any_good(edit rng), any_good(edit rng))
+    vouchers.push(DrawnVoucher { cents: rng.below(13), covers, excludes: any_good(edit rng) })
+  }
+
+  for _ in 0..rng.below(3) { limits.push(rng.below(13)) }
+  DrawnBasket { items, vouchers, limits, coin_cents: rng.between(1, 10), coins: rng.below(13) }
+}
+
+// These are the same on every run.
+pub fn close_baskets(count: Size) -> List<DrawnBasket> {
+  var rng = random.new(1), baskets = List<DrawnBasket>()
+  for _ in 0..count { baskets.push(close_basket(edit rng)) }
+  baskets
 }
