@@ -22,5 +22,6 @@
 - Cash has to be a multiple of the smallest coin.
 - The new receipt differs from the old one only where that lets vouchers pay more, and no voucher pays less than it did. So when vouchers are worth more than their goods, which of them has value unused can depend on the order scanned.
 - A basket is overcharged if it cost more after cash rounding, counting what's left to pay. A difference that rounding hides is explained, but isn't counted.
+- An explanation adds together lines that have the same name, category and quantity, so a voucher that only moved between them isn't blamed.
 - One mistake in the input, such as an unknown field, refuses the whole file, and no receipt is printed.
 - A total, or a line before its discount, that doesn't fit in a 64-bit count of cents is refused.

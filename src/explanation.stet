@@ -8,21 +8,26 @@ import ./comparison { Comparison }
 import ./money { Amount }
 import ./printing { line_label, voucher_label }
 
-// For each voucher, what it pays toward each line.
-fn amounts_by_voucher(paid: Allocation) -> List<Map<Size, Amount>> {
-  var amounts = paid.vouchers.map(_ => Map<Size, Amount>())
+// Lines of the same goods count as one, since moving a voucher between them changes nothing.
+data Goods { label: Text, category: Text }
+
+// For each voucher, what it pays toward each of the goods.
+fn amounts_by_voucher(paid: Allocation) -> List<Map<Goods, Amount>> {
+  var amounts = paid.vouchers.map(_ => Map<Goods, Amount>())
   for share in paid.shares {
-    amounts[share.voucher].get_or_insert(share.line, 0) += share.amount
+    line = paid.lines[share.line]
+    goods = Goods { label: line_label(line), category: line.category }
+    amounts[share.voucher].get_or_insert(goods, 0) += share.amount
   }
 
   amounts
 }
 
-// Lists the lines that get more from `these` than from `those`, as in "2.00 on Milk".
-fn excess(these: Map<Size, Amount>, those: Map<Size, Amount>, paid: Allocation) -> List<Text> {
-  these.filter_map((line, amount) => {
-    more = amount - (those.get(line) else 0)
-    if more > 0 { "{more} on {line_label(paid.lines[line])}" } else { none }
+// Lists the goods that get more from `these` than from `those`, as in "2.00 on Milk".
+fn excess(these: Map<Goods, Amount>, those: Map<Goods, Amount>) -> List<Text> {
+  these.filter_map((goods, amount) => {
+    more = amount - (those.get(goods) else 0)
+    if more > 0 { "{more} on {goods.label}" } else { none }
   })
 }
 
@@ -32,7 +37,7 @@ fn voucher_reasons(scanned: Allocation, matched: Allocation) -> List<Text> {
   new_amounts = amounts_by_voucher(matched)
   var reasons = List<Text>()
   for at in 0..scanned.vouchers.size {
-    misspent = excess(old_amounts[at], new_amounts[at], scanned)
+    misspent = excess(old_amounts[at], new_amounts[at])
     stranded = scanned.unused[at] - matched.unused[at]
     var faults = List<Text>()
     if not misspent.is_empty() {
@@ -46,7 +51,7 @@ fn voucher_reasons(scanned: Allocation, matched: Allocation) -> List<Text> {
     if faults.is_empty() { continue }
 
     label = voucher_label(scanned.vouchers, at)
-    moved = excess(new_amounts[at], old_amounts[at], matched).join(", ")
+    moved = excess(new_amounts[at], old_amounts[at]).join(", ")
     reasons.push("{label} {faults.join(", and ")}. It now spends {moved} instead.")
   }
 

@@ -1,5 +1,8 @@
 import ./basket { Basket, Item, Voucher }
-import ./samples { dairy, grocery }
+import ./money { Money }
+import ./printed { PrintedReceipt, PrintedVoucher, Row, amount_for, read_amount }
+import ./printing
+import ./samples { DrawnBasket, dairy, grocery }
 
 fn item(name: Str, category: Str, price: Amount) -> Item { Item { name, category, price } }
 
@@ -57,4 +60,144 @@ test "cash rounding's part is explained" {
 
 test "a name can't add a line to the explanation" {
   expect explained(milk_and_bread(4), [Voucher { ..grocery(3), name: "a\nb" }, dairy(2)]).size == 3
+}
+
+// The amounts that one voucher's sentence names.
+data Reason { misspent: List<Row> = [], spare: Money = 0, moved: List<Row> = [] }
+
+fn between(text: Str, start: Str, end: Str) -> Str? {
+  (inside, after) = (try text.cut_text(start).1).cut_text(end)
+  if after is none { none } else { inside }
+}
+
+// Reads a list such as "2.00 on Milk, 1.00 on Bread".
+fn read_rows(text: Str) -> List<Row> {
+  text.split_text(", ").map(part => {
+    (amount, some(label)) = part.cut_text(" on ") else panic("each amount is on some goods")
+    Row { label, amount: read_amount(amount) }
+  })
+}
+
+fn read_reason(sentence: Str) -> Reason {
+  Reason {
+    misspent: between(sentence, " spent ", ", which other").map(text => read_rows(text)) else [],
+    spare: between(sentence, " had ", " to spare").map(text => read_amount(text)) else 0,
+    moved: read_rows(between(sentence, "It now spends ", " instead.") else panic("it says where")),
+  }
+}
+
+// Making the changes that the reason names turns the voucher's old rows into its new ones.
+fn check_changes(reason: Reason, before: PrintedVoucher, after: PrintedVoucher) {
+  expect reason.spare == before.unused - after.unused
+  expect (reason.misspent + reason.moved).all(row => row.amount > 0)
+  for row in before.spent + after.spent + reason.misspent + reason.moved {
+    kept = amount_for(before.spent, row.label) - amount_for(reason.misspent, row.label)
+    expect kept >= 0
+    expect kept + amount_for(reason.moved, row.label) == amount_for(after.spent, row.label)
+  }
+
+  // "Instead" means on other goods.
+  for row in reason.misspent { expect amount_for(reason.moved, row.label) == 0 }
+}
+
+fn check_wording(
+  reason: Reason,
+  voucher: Voucher,
+  items: [Item],
+  old_paper: PrintedReceipt,
+  new_paper: PrintedReceipt,
+) {
+  // "Which other vouchers could pay": on the new receipt, they do.
+  for row in reason.misspent {
+    expect new_paper.unpaid(row.label) <= old_paper.unpaid(row.label)
+  }
+
+  // "To spare once its goods were paid for": none of them was left unpaid.
+  if reason.spare == 0 { return }
+  for at, goods in items {
+    if voucher.covers.has(goods.category) and not voucher.excludes.has(goods.name) {
+      expect old_paper.unpaid(old_paper.goods[at].label) == 0
+    }
+  }
+}
+
+// Checks the explanation against the two printed receipts, and returns its lines.
+fn check_explanation(drawn: DrawnBasket) -> List<Text> {
+  sale = drawn.basket()
+  compared = Comparison.of(sale, drawn.coin())
+  (old_paper, new_paper) = printed.read_receipts(printing.receipts(sale.id, compared))
+  lines = explain(compared).lines().map(line => "{line}")
+
+  extra = old_paper.cost() - new_paper.cost()
+  demanded = if extra == 0 { "nothing" } else { extra.text() }
+  var expected: List<Text> = ["The old routine demanded {demanded} more."]
+  var spare: Money = 0
+  for at, before in old_paper.vouchers {
+    sentence = lines.first_where(line => line.starts_with("  {before.label} "))
+    reason = sentence.map(text => read_reason(text)) else Reason {}
+    check_changes(reason, before, new_paper.vouchers[at])
+    check_wording(reason, sale.vouchers[at], sale.items, old_paper, new_paper)
+    spare += reason.spare
+    if sentence is some(text) { expected.push(text) }
+  }
+
+  // What the vouchers had to spare is the whole overcharge, apart from cash rounding.
+  expect spare + old_paper.rounding - new_paper.rounding == extra
+  if spare != extra {
+    expected.push("  Its vouchers paid {spare} less, which cash rounding made {extra}.")
+  }
+
+  expect lines == expected
+  if spare == 0 { expect lines.size == 1 }
+  lines
+}
+
+test "an explanation agrees with the receipts, and adds up to the overcharge" (drawn: DrawnBasket) {
+  _ = check_explanation(drawn)
+}
+
+test "explanations agree with the receipts when vouchers only just cover the basket" {
+  lines = samples.close_baskets(5000).flat_map(drawn => check_explanation(drawn))
+
+  // Each kind of sentence was tried.
+  for words in ["could pay. ", ") had ", ", and had ", "which cash rounding made"] {
+    expect lines.count(line => line.contains(words)) >= 10
+  }
+}
+
+// The matching moves the first voucher from one carton to the other, by way of the bread.
+test "a voucher isn't blamed for moving between two lines of the same goods" {
+  items = [
+    item("Milk", "dairy", 1),
+    item("Milk", "dairy", 1),
+    item("Bread", "bakery", 1),
+    item("Apples", "fruit", 1),
+    item("Soap", "household", 1),
+    item("Gum", "sweets", 1),
+  ]
+
+  vouchers = [
+    grocery(1),
+    Voucher { name: "Fresh", value: 1, covers: ["dairy", "fruit"] },
+    Voucher { name: "Home", value: 1, covers: ["bakery", "household"] },
+    Voucher { name: "Snack", value: 1, covers: ["fruit", "sweets"] },
+    dairy(1),
+    Voucher { name: "Bakery", value: 1, covers: ["bakery"] },
+  ]
+
+  lines = explained(items, vouchers)
+  expect lines[0] == "The old routine demanded 2.00 more."
+  expect lines[1..].map(line => line.words().get(1) else "") == ["2", "3", "4", "5", "6"]
+}
+
+test "goods that were scanned twice are named once" {
+  items = [item("Milk", "dairy", 1), item("Milk", "dairy", 2), item("Bread", "bakery", 3)]
+  expect explained(items, [grocery(3), dairy(3)])[2]
+    == "  Voucher 2 (Dairy) had 3.00 to spare once its goods were paid for."
+      + " It now spends 3.00 on Milk instead."
+}
+
+test "goods that only share a name aren't taken for the same" {
+  items = [item("Roll", "dairy", 1), item("Roll", "bakery", 1)]
+  expect explained(items, [grocery(1), dairy(1)])[1].starts_with("  Voucher 1 (Grocery) spent 1.00")
 }

@@ -34,6 +34,11 @@ pub fn PrintedReceipt.unpaid(self, label: Str) -> Money {
   amount_for(@goods, label) - @vouchers.sum(voucher => amount_for(voucher.spent, label))
 }
 
+// What comes out of the customer's own pocket, now or later.
+pub fn PrintedReceipt.cost(self) -> Money {
+  @cards.sum(row => row.amount) + @cash - @change + @left_to_pay
+}
+
 fn PrintedReceipt.add(edit self, line: Str) {
   (padded, some(last)) = line.cut_last(' ') else panic("a row ends with an amount")
   label = padded.trim()
