@@ -1,5 +1,11 @@
 // These tests run the real main, and the real C code, on a simulated machine.
+import json
+import random
 import server/scenarios { CommandResult, run_command }
+import ./basket { Basket }
+import ./comparison { Comparison }
+import ./printed { PrintedReceipt }
+import ./samples { DrawnBasket }
 
 fn with_tool(scene: fn()) { scenarios.run(main, autostart: false, scene) }
 
@@ -75,5 +81,60 @@ test "a misspelled exclusion is refused, and not ignored" with scenarios {
   with_tool(() => {
     expect run_command("", input: input)
       == refusal(`"[0].vouchers[0]": line 1: exclude isn't allowed here. Did you mean excludes?`)
+  })
+}
+
+fn print_receipts(sale: Basket, coin: Coin) -> (PrintedReceipt, PrintedReceipt) {
+  ran = run_command("--coin {coin}", input: "[{json.encode(sale)}]")
+  expect ran.exit_code == 0 and ran.stderr == ""
+  printed.read_receipts(ran.stdout)
+}
+
+fn rescanned(sale: Basket, edit rng: random.Rng) -> Basket {
+  var other = sale
+  rng.shuffle(edit other.items)
+  rng.shuffle(edit other.vouchers)
+  rng.shuffle(edit other.cards)
+  other
+}
+
+// Order may change which voucher or card pays, but nothing else on the new receipt. Returns whether
+// it changed what the old receipt cost.
+fn check_rescan(drawn: DrawnBasket, edit rng: random.Rng) -> Bool {
+  sale = drawn.basket()
+  (old_a, a) = print_receipts(sale, drawn.coin())
+  (old_b, b) = print_receipts(rescanned(sale, edit rng), drawn.coin())
+  expect a.goods.sorted_by(row => (row.label, row.amount))
+    == b.goods.sorted_by(row => (row.label, row.amount))
+  expect a.vouchers.sum(voucher => voucher.paid) == b.vouchers.sum(voucher => voucher.paid)
+  expect a.vouchers.sum(voucher => voucher.unused) == b.vouchers.sum(voucher => voucher.unused)
+  expect a.cards.sum(row => row.amount) == b.cards.sum(row => row.amount)
+  expect (a.total, a.rounding, a.cash, a.change, a.left_to_pay)
+    == (b.total, b.rounding, b.cash, b.change, b.left_to_pay)
+
+  // The figures that agree are also the ones that the claims are about.
+  proved = Comparison.of(sale, drawn.coin()).new_receipt.cash
+  expect (a.rounding, a.change, a.left_to_pay)
+    == (proved.rounding, proved.change, proved.left_to_pay)
+
+  old_a.cost() != old_b.cost()
+}
+
+test "a basket prints the same figures in any order" (drawn: DrawnBasket, seed: u64)
+    with scenarios {
+  with_tool(() => {
+    var rng = random.new(seed)
+    _ = check_rescan(drawn, edit rng)
+  })
+}
+
+test "the new receipt's figures stay the same where order changes the old one's" with scenarios {
+  with_tool(() => {
+    var rng = random.new(2), changed = 0
+    for drawn in samples.close_baskets(200) {
+      if check_rescan(drawn, edit rng) { changed += 1 }
+    }
+
+    expect changed >= 50
   })
 }
