@@ -1,5 +1,6 @@
 import ./basket { Item }
 import ./money { Amount }
+import ./printed
 import ./samples { dairy, grocery }
 
 // The old routine loses the whole dairy voucher.
@@ -40,4 +41,26 @@ test "overcharges that add up to too much are refused" {
     0.05,
     true,
   ) fails RefusedBasket { id: "c", .. }
+}
+
+test "the summary, and the baskets that are shown, agree with the printed receipts" {
+  var baskets = List<Basket>(), whole = "", overcharged = "", count = 0, total: Money = 0
+  for at, drawn in samples.close_baskets(300) {
+    sale = Basket { ..drawn.basket(), id: "{at}", cash: Money.units(5 * drawn.coins) }
+    baskets.push(sale)
+
+    (section, _) = report([sale], 0.05, false).cut_text("Overcharged: ")
+    whole.add(section)
+    (old_paper, new_paper) = printed.read_receipts(section)
+    if old_paper.cost() > new_paper.cost() {
+      overcharged.add(section)
+      count += 1
+      total += old_paper.cost() - new_paper.cost()
+    }
+  }
+
+  expect 50 <= count <= 250
+  summary = "Overcharged: {count} of 300 baskets, by {total} in all.\n"
+  expect report(baskets, 0.05, false) == whole + summary
+  expect report(baskets, 0.05, true) == overcharged + summary
 }

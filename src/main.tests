@@ -64,6 +64,19 @@ test "the sample's overcharged basket is found" with scenarios {
   })
 }
 
+// This basket has every optional field, and its figures were worked out by hand.
+test "every field of the input reaches the receipts" with scenarios {
+  with_tool(() => {
+    output = run_command("", input: sample).stdout
+    (old_paper, paper) = printed.read_receipts(output.cut_text("Basket 1043").1 else "")
+    expect old_paper == paper
+    expect paper.goods.map(row => row.amount) == [4.40, 11.98, 2.20]
+    expect paper.vouchers[0].spent.map(row => row.label) == ["Sandwich", "Juice"]
+    expect paper.vouchers[0].unused == 3.40 and paper.cards[0].amount == 10
+    expect (paper.rounding, paper.change, paper.left_to_pay) == (0.02, 3, 0)
+  })
+}
+
 test "the coin decides the rounding, and which cash can be handed over" with scenarios {
   input =
     `[{"id": "7", "items": [{"name": "Gum", "category": "sweets", "price": 0.44}], "cash": 0.50}]`
