@@ -1,6 +1,6 @@
 // These tests call the real C code.
 import ./money { Amount, Money }
-import ./samples { bread, dairy, grocery, milk, share }
+import ./samples { DrawnBasket, bread, dairy, grocery, milk, share }
 
 fn item(price: Amount) -> Item { Item { name: "Milk", category: "dairy", price } }
 
@@ -85,4 +85,35 @@ test "the largest lines pass the check" {
   expect price([Item { ..most, percent_off: 50, tax_percent: 100 }])[0].amount == most.price - 0.01
   expect price([Item { ..most, percent_off: 100, tax_percent: highest_tax }])[0].amount == 0
   expect price([Item { ..item(0.01), tax_percent: highest_tax }])[0].amount == 922337203685.49
+}
+
+// A slow model: each cent of each voucher goes to the first line that can still take it.
+fn spend_cent_by_cent(lines: [Line], vouchers: [Voucher]) -> List<Share> {
+  var owed = copy lines, cents = Map<(Size, Size), Int>()
+  for at, voucher in vouchers {
+    for _ in 0..voucher.value.units {
+      first = owed.find_where(line => {
+        line.amount > 0
+          and voucher.covers.has(line.category)
+          and not voucher.excludes.has(line.name)
+      }) else break
+
+      owed[first].amount -= 0.01
+      cents.increment((at, first))
+    }
+  }
+
+  cents.map((pair, count) => share(pair.0, pair.1, Money.units(count)))
+}
+
+fn check_order_scanned(drawn: DrawnBasket) {
+  sale = drawn.basket()
+  lines = price(sale.items)
+  expect allocate(lines, sale.vouchers).shares == spend_cent_by_cent(lines, sale.vouchers)
+}
+
+test "vouchers are spent in the order scanned" (drawn: DrawnBasket) { check_order_scanned(drawn) }
+
+test "vouchers are spent in the order scanned when they only just cover the basket" {
+  for drawn in samples.close_baskets(300) { check_order_scanned(drawn) }
 }
