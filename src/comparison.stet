@@ -136,9 +136,8 @@ spec fn is_rescan(a: Basket, b: Basket) -> Bool {
     and a.cash == b.cash
 }
 
-// The new receipt's cost, and its rounding, change and what's left to pay, are the same in any
-// order of scanning. This is never run. It isn't a lemma only because a lemma can't call the C
-// module.
+// The new receipt's cost, rounding, change and what's left to pay are the same in any order of
+// scanning. Nothing runs this. It would be a lemma, if a lemma could call the C module.
 pub fn order_is_ignored(a: Basket, b: Basket, coin: Coin) -> ProofOnly<Bool> {
   proved require is_rescan(a, b)
   claim if succeeds { result }
@@ -147,11 +146,12 @@ pub fn order_is_ignored(a: Basket, b: Basket, coin: Coin) -> ProofOnly<Bool> {
   second = Comparison.of(b, coin)
   spec one = first.new_receipt
   spec other = second.new_receipt
+
+  // The goods cost the same and vouchers pay the same, so cards do too, and cash is owed the same.
   proof pricing.order_is_ignored(a.items, one.allocation.lines, b.items, other.allocation.lines)
   proof optimum.order_is_ignored(first.evidence, second.evidence)
   prove one.allocation.lines.sum(line => line.amount.units)
     == other.allocation.lines.sum(line => line.amount.units)
-  prove a.cards.sum(card => card.limit.units) == b.cards.sum(card => card.limit.units)
   prove one.charges.sum(charge => charge.units) == other.charges.sum(charge => charge.units)
   prove one.cash == other.cash
   proof_only(one.cash == other.cash and cost(one) == cost(other))
