@@ -29,21 +29,26 @@ The input is a JSON list of baskets, as in [examples/baskets.json](examples/bask
 | card | `name`, `limit` (the most to charge) | |
 
 ## What's proved, and what isn't
-These are about a receipt's figures, for whatever prices the C module gives.
+The proofs start from a basket that has been read, and stop at the figures of its two receipts, before they're printed. They don't rule out a stop with no receipt.
 
-**Proved**
+**Proved,** of both receipts
 - Payments, less change and adjusted for cash rounding, plus anything left to pay, equal the total exactly.
-- Change is never more than the cash handed over, and there's none while something is left to pay. Rounding is at most half a coin. No card is charged over its limit.
+- Each card in turn pays what the vouchers and earlier cards leave, up to its limit.
+- If cash is handed over and covers the rest, rounded to the nearest coin with a tie going up, the register keeps just that and nothing is left to pay. Otherwise there's no rounding and no change.
+- The cash that's kept and the change are whole numbers of coins, and change is never more than the cash handed over.
+- A basket is refused only if its cash isn't a whole number of coins, or the C module says that its total is too large.
 
 **Checked on every basket.** The matching and the C module aren't proved. Their answers go through checks, and the command stops without printing a receipt if one fails. It's proved that, for answers that pass:
-- On either receipt, no voucher pays for an item that it excludes or doesn't cover, or pays more than its value, and no item is overpaid.
+- Both receipts have one line for each of the basket's items, with its name, category and quantity, at the price that the rule in NOTES.md gives. So a change to the C module's prices has to be made in src/pricing.stet too.
+- On either receipt, no voucher pays for an item of the basket that it excludes or doesn't cover, or pays more than its value, and no item is overpaid.
 - No other use of the vouchers pays more than the new receipt's does, and the new receipt never costs the customer more than the old one. The overcharge is exactly the difference.
-- On the new receipt, the amount left to pay, the rounding and the change are the same in any order of priced items, vouchers and cards.
+- On the new receipt, the customer's cost, the amount left to pay, the rounding and the change are the same in whatever order the basket's items, vouchers and cards were scanned.
 
 **Only tested**
-- That the checks always pass. The matching is compared with a slow model on generated baskets.
-- The C module's prices, and that it spends vouchers in the order scanned.
-- That cash is rounded whenever it finishes a sale.
-- Reading the input, printing the receipts, the explanations and the summary.
+- That the checks always pass. The matching and the prices are compared with slow models on generated input.
+- That the C module spends vouchers in the order scanned, against a slow model, and when it calls a total too large, on examples.
+- Printing. Generated baskets' receipts are read back, and each row is compared with the basket and the proved figures. The command is also run on shuffled baskets, and has to print the same totals on the new receipt.
+- The explanations. On generated baskets, the amounts that they name have to turn the old receipt's rows into the new one's, and add up, with cash rounding, to the overcharge.
+- Reading the input, choosing the baskets to show, and the summary, which refuses overcharges that add up to too much.
 
 100,000 baskets of 8 items take about 6 seconds and 360 MB. One basket of 10,000 items and 1,000 vouchers takes under a second, but the time grows faster than a basket's size: 200,000 items take a minute.
