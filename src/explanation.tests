@@ -165,11 +165,14 @@ test "explanations agree with the receipts when vouchers only just cover the bas
   }
 }
 
-// The matching moves the first voucher from one carton to the other, by way of the bread.
+// The numbers of the vouchers that an explanation names.
+fn blamed(lines: [Text]) -> List<Text> { lines[1..].map(line => "{line.words().get(1) else ""}") }
+
+// The first voucher could move from one carton to the other, by way of the bread.
 test "a voucher isn't blamed for moving between two lines of the same goods" {
   items = [
     item("Milk", "dairy", 1),
-    item("Milk", "dairy", 1),
+    each(item("Milk", "dairy", 1), Item { ..item("Milk", "dairy", 0.50), quantity: 2 }),
     item("Bread", "bakery", 1),
     item("Apples", "fruit", 1),
     item("Soap", "household", 1),
@@ -187,7 +190,30 @@ test "a voucher isn't blamed for moving between two lines of the same goods" {
 
   lines = explained(items, vouchers)
   expect lines[0] == "The old routine demanded 2.00 more."
-  expect lines[1..].map(line => line.words().get(1) else "") == ["2", "3", "4", "5", "6"]
+  expect blamed(lines) == ["2", "3", "4", "5", "6"]
+}
+
+// The first voucher pays for milk and the last for bread. Swapping them would gain nothing.
+test "two vouchers aren't blamed for being the wrong way round" {
+  items = [
+    item("Milk", "dairy", 2),
+    item("Apples", "fruit", 1),
+    item("Soap", "household", 1),
+    item("Bread", "bakery", 2),
+  ]
+
+  vouchers = [
+    grocery(1),
+    Voucher { name: "Snack", value: 1, covers: ["bakery", "fruit"] },
+    Voucher { name: "Home", value: 1, covers: ["dairy", "household"] },
+    dairy(1),
+    Voucher { name: "Fruit", value: 1, covers: ["fruit"] },
+    grocery(1),
+  ]
+
+  lines = explained(items, vouchers)
+  expect lines[0] == "The old routine demanded 2.00 more."
+  expect blamed(lines) == ["2", "3", "4", "5"]
 }
 
 test "goods that were scanned twice are named once" {
