@@ -49,6 +49,48 @@ fn accepts(voucher: DrawnVoucher, good: Good) -> Bool {
   voucher.excludes != good and (first.category == good.category or second.category == good.category)
 }
 
+fn paid_by(made: Allocation, voucher: Size, line: Size) -> Amount {
+  made.shares
+    .filter(share => share.voucher == voucher and share.line == line)
+    .sum(share => share.amount)
+}
+
+// Whether another matching pays as much, but moves less from where the old routine put it. If one
+// does, then passing a single cent round some loop is a step toward it, so this tries every loop.
+fn could_move_less(matched: Allocation, scanned: Allocation) -> Bool {
+  // The stops on a loop are the vouchers, then the lines, then the wallet and the bill.
+  wallet = matched.vouchers.size + matched.lines.size
+  bill = wallet + 1
+
+  // How many more cents are out of place after one is passed from a stop to another.
+  var passes = List<(Size, Size, Int)>()
+  for at, voucher in matched.vouchers {
+    if matched.unused[at] > 0 { passes.push((wallet, at, 0)) }
+    if matched.unused[at] < voucher.value { passes.push((at, wallet, 0)) }
+  }
+
+  for line_at, line in matched.lines {
+    stop = matched.vouchers.size + line_at
+    if matched.unpaid[line_at] > 0 { passes.push((stop, bill, 0)) }
+    if matched.unpaid[line_at] < line.amount { passes.push((bill, stop, 0)) }
+    for at, voucher in matched.vouchers {
+      if not may_pay_for(voucher, line) { continue }
+      now = paid_by(matched, at, line_at)
+      before = paid_by(scanned, at, line_at)
+      passes.push((at, stop, -Int(now < before)))
+      if now > 0 { passes.push((stop, at, Int(now <= before))) }
+    }
+  }
+
+  // The least cost of reaching each stop settles, unless some loop costs less than nothing.
+  var least = List.filled(bill + 1, 0)
+  for _ in 0..=bill {
+    for (from, to, cost) in passes { least[to] = min(least[to], least[from] + cost) }
+  }
+
+  passes.any(((from, to, cost)) => least[from] + cost < least[to])
+}
+
 // Returns whether the matching beat the old routine.
 fn check_basket(drawn_lines: [DrawnLine], drawn_vouchers: [DrawnVoucher]) -> Bool {
   lines = drawn_lines.map(drawn => drawn.line())
@@ -62,6 +104,7 @@ fn check_basket(drawn_lines: [DrawnLine], drawn_vouchers: [DrawnVoucher]) -> Boo
   for at, unused in matched.unused { expect unused <= scanned.unused[at] }
   for at, unpaid in matched.unpaid { expect unpaid <= scanned.unpaid[at] }
   if matched.due() == scanned.due() { expect matched.shares == scanned.shares }
+  expect not could_move_less(matched, scanned)
 
   matched.due() < scanned.due()
 }
