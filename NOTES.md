@@ -20,8 +20,8 @@
 - Vouchers pay first, then cards in the order scanned, and then cash.
 - Only cash that finishes the sale is rounded. If there's none, or too little, what's left to pay is exact.
 - Cash has to be a multiple of the smallest coin.
-- The new receipt differs from the old one only where that lets vouchers pay more, and no voucher pays less than it did. So when vouchers are worth more than their goods, which of them has value unused can depend on the order scanned.
+- The new receipt moves as little voucher value to other lines as it takes for vouchers to pay the most, and no voucher pays less than it did. So when vouchers are worth more than their goods, which of them has value unused can depend on the order scanned.
 - A basket is overcharged if it cost more after cash rounding, counting what's left to pay. A difference that rounding hides is explained, but isn't counted.
-- An explanation adds together lines that have the same name, category and quantity, so a voucher that only moved between them isn't blamed.
+- An explanation adds together lines that have the same name, category and quantity.
 - One mistake in the input, such as an unknown field, refuses the whole file, and no receipt is printed.
 - A total, or a line before its discount, that doesn't fit in a 64-bit count of cents is refused.

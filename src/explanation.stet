@@ -1,6 +1,6 @@
 // Says why the old routine demanded more.
 //
-// The matching starts from the old routine's choices and only moves value to make room for more.
+// The matching starts from the old routine's choices and moves as little as it can.
 // So every difference between the two allocations is part of the reason.
 import printf { replace_control_chars }
 import ./allocation { Allocation }
@@ -8,7 +8,7 @@ import ./comparison { Comparison }
 import ./money { Amount }
 import ./printing { line_label, voucher_label }
 
-// Lines of the same goods count as one, since moving a voucher between them changes nothing.
+// Lines of the same goods count as one, so that a sentence names them once.
 data Goods { label: Text, category: Text }
 
 // For each voucher, what it pays toward each of the goods.

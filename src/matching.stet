@@ -1,140 +1,73 @@
 // Matches voucher value to eligible goods so that vouchers pay as much as possible.
 //
-// This is a maximum flow, found by shortest augmenting paths. It doesn't use graph's max_flow,
-// which has 32-bit capacities and can't start from a given flow.
+// It starts where the old routine stopped, and sends unused value on to unpaid goods. Value that
+// reaches a line that's paid off can relieve a voucher there, which then pays for something else.
+// Relief is the only thing with a cost, so the cheapest flow changes the old receipt the least.
 import ./allocation { Allocation, may_pay_for }
 import ./basket { Line, Share, Voucher }
+import ./flow { Network }
 import ./money { Amount }
 import ./optimum { Optimum }
 
-// A voucher pays more toward a line.
-type Step { voucher: Size, line: Size }
+// The network's nodes are the vouchers, then the lines, and then these two.
+type Nodes { first_line: Size, wallet: Size, bill: Size }
 
-// Steps that put more of the first step's voucher to use. Each later step's voucher is relieved of
-// the line before, and moves that value to its own line. The last line isn't paid off yet.
-type Route = List<Step>
-
-type Search {
-  eligible: List<List<Size>>,       // for each voucher, the lines that it may pay for
-  unused: List<Amount>,             // for each voucher
-  unpaid: List<Amount>,             // for each line
-  payers: List<Map<Size, Amount>>,  // for each line, the vouchers that pay something toward it
-
-  // Vouchers whose goods are all paid off, and by stuck vouchers alone. No route leads through one.
-  stuck: Set<Size> = Set(),
+fn Nodes.new(lines: [Line], vouchers: [Voucher]) -> Nodes {
+  wallet = vouchers.size + lines.size
+  Nodes { first_line: vouchers.size, wallet, bill: wallet + 1 }
 }
 
-fn eligible_lines(voucher: Voucher, lines: [Line]) -> List<Size> {
-  var found = List<Size>()
-  for at, line in lines {
-    if may_pay_for(voucher, line) { found.push(at) }
+// The changes that could be made once each voucher has paid for the first lines that it may.
+fn possible_changes(lines: [Line], vouchers: [Voucher], nodes: Nodes) -> Network {
+  var network = Network(nodes.bill + 1), unpaid: List<Amount> = lines.map(line => line.amount)
+  for payer, voucher in vouchers {
+    var unused = voucher.value
+    for at, line in lines {
+      if not may_pay_for(voucher, line) { continue }
+      network.add(payer, nodes.first_line + at, line.amount)
+
+      paid = min(unused, unpaid[at])
+      if paid > 0 { network.add(nodes.first_line + at, payer, paid, cost: 1) }
+      unused -= paid
+      unpaid[at] -= paid
+    }
+
+    network.add(nodes.wallet, payer, unused)
   }
 
-  found
+  for at, amount in unpaid { network.add(nodes.first_line + at, nodes.bill, amount) }
+  network
 }
 
-fn Search.new(lines: [Line], vouchers: [Voucher]) -> Search {
-  Search {
-    eligible: vouchers.map(voucher => eligible_lines(voucher, lines)),
-    unused: vouchers.map(voucher => voucher.value),
-    unpaid: lines.map(line => line.amount),
-    payers: lines.map(_ => Map<Size, Amount>()),
-  }
-}
-
-fn Search.paid(self, voucher: Size, line: Size) -> Amount { @payers[line].get(voucher) else 0 }
-
-fn Search.pay(edit self, voucher: Size, line: Size, amount: Amount) {
-  @unused[voucher] -= amount
-  @unpaid[line] -= amount
-  @payers[line].get_or_insert(voucher, 0) += amount
-}
-
-fn Search.take_back(edit self, voucher: Size, line: Size, amount: Amount) {
-  @unused[voucher] += amount
-  @unpaid[line] += amount
-  left = @paid(voucher, line) - amount
-  if left > 0 { @payers[line][voucher] = left } else { _ = @payers[line].swap_remove(voucher) }
-}
-
-fn Search.pay_first_lines(edit self, voucher: Size) {
-  for line in copy @eligible[voucher] {
-    amount = min(@unused[voucher], @unpaid[line])
-    if amount > 0 { @pay(voucher, line, amount) }
-  }
-}
-
-fn route_ending_with(last: Step, relieved_by: Map<Size, Step>) -> Route {
-  var route: Route = [last]
-  while relieved_by.get(route[route.size - 1].voucher) is some(earlier) { route.push(earlier) }
-  route.reversed()
-}
-
-// Searches breadth first. If there's no route, every voucher that the search reached is stuck.
-fn Search.find_route(edit self, start: Size) -> Route? {
-  var reached: List<Size> = [start], next = 0
-  var relieved_by = Map<Size, Step>(), is_seen = List.filled(@unpaid.size, false)
-  while reached.get(next) is some(voucher) {
-    next += 1
-    for line in @eligible[voucher] {
-      if is_seen[line] { continue }
-      is_seen[line] = true
-      step = Step { voucher, line }
-      if @unpaid[line] > 0 { return route_ending_with(step, relieved_by) }
-
-      for payer, _ in @payers[line] {
-        if payer == start or relieved_by.has(payer) or @stuck.has(payer) { continue }
-        relieved_by[payer] = step
-        reached.push(payer)
-      }
+// What a line could send back to a voucher is what that voucher pays toward it.
+fn shares(network: Network, nodes: Nodes) -> List<Share> {
+  var found = List<Share>()
+  for node in nodes.first_line..nodes.wallet {
+    for voucher, amount in network.room_from(node) {
+      if voucher == nodes.bill { continue }
+      found.push(Share { voucher, line: node - nodes.first_line, amount })
     }
   }
 
-  @stuck.extend(reached)
-  none
-}
-
-// Moves as much value along the route as its narrowest point allows.
-fn Search.follow(edit self, route: [Step]) {
-  var amount = min(@unused[route[0].voucher], @unpaid[route[route.size - 1].line])
-  for at in 1..route.size {
-    amount = min(amount, @paid(route[at].voucher, route[at - 1].line))
-  }
-
-  for at in 1..route.size { @take_back(route[at].voucher, route[at - 1].line, amount) }
-  for step in route { @pay(step.voucher, step.line, amount) }
-}
-
-fn Search.shares(self) -> List<Share> {
-  var shares = List<Share>()
-  for line, payers in @payers {
-    for voucher, amount in payers { shares.push(Share { voucher, line, amount }) }
-  }
-
-  shares.sorted_by(share => (share.voucher, share.line))
-}
-
-// Starts where the old routine stopped, and moves value only to make room for more. So the two
-// receipts differ only where the old one lost something, and no voucher pays less than it did.
-fn search(lines: [Line], vouchers: [Voucher]) -> Search {
-  var state = Search(lines, vouchers)
-  for voucher in 0..vouchers.size { state.pay_first_lines(voucher) }
-  for voucher in 0..vouchers.size {
-    while state.unused[voucher] > 0 and state.find_route(voucher) is some(route) {
-      state.follow(route)
-    }
-  }
-
-  state
+  found.sorted_by(share => (share.voucher, share.line))
 }
 
 // The search isn't proved, so its answer is checked on every call.
 pub fn allocate(lines: [Line], vouchers: [Voucher]) -> Optimum {
   claim result.allocation.lines == lines and result.allocation.vouchers == vouchers
 
-  found = search(lines, vouchers)
-  allowed = Allocation.checked(lines, vouchers, found.shares())
+  nodes = Nodes(lines, vouchers)
+  var network = possible_changes(lines, vouchers, nodes)
+  is_reached = network.fill(nodes.wallet, nodes.bill)
+
+  // A voucher that unused value can still reach has nowhere to pass it on.
+  var stuck = List<Voucher>()
+  for at, voucher in vouchers {
+    if is_reached[at] { stuck.push(voucher) }
+  }
+
+  allowed = Allocation.checked(lines, vouchers, shares(network, nodes))
     else panic("the matching broke a voucher's rules")
-  Optimum.checked(allowed, found.stuck.map(at => vouchers[at]))
+  Optimum.checked(allowed, stuck)
     else panic("the matching stopped before vouchers paid all that they can")
 }
