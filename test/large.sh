@@ -29,3 +29,38 @@ test "$(tail -n 1 out)" = 'Overcharged: 50,000 of 50,000 baskets, by 100000.00 i
 
 baskets 1 500 | "$PROGRAM" > out
 test "$(tail -n 1 out)" = 'Overcharged: 1 of 1 basket, by 500.00 in all.'
+
+# Prints one basket of $1 items in ten categories, and $2 vouchers that are worth as much in all.
+# The items cost 1.00 on average, and are scanned a category at a time. A tenth of the vouchers
+# cover all ten categories, the next tenth cover the first nine, and so on, so the old routine loses
+# half of their value.
+crowded_basket() {
+  awk -v items="$1" -v vouchers="$2" '
+    function cents(i,    size, at) {
+      size = items / 10
+      at = i % size
+      return 100 + (at < size / 2 ? 1 : -1) * (int(i / size + at % (size / 2)) ^ 2 % 97)
+    }
+    function covers(v,    c, list) {
+      list = "\"0\""
+      for (c = 1; c < 10 - int(10 * v / vouchers); c++) list = list ",\"" c "\""
+      return list
+    }
+    BEGIN {
+      printf "[{\"id\": \"1\", \"items\": ["
+      for (i = 0; i < items; i++) {
+        printf "%s{\"name\": \"Item %d\", \"category\": \"%d\", \"price\": %de-2}",
+          (i ? "," : ""), i, int(10 * i / items), cents(i)
+      }
+      printf "], \"vouchers\": ["
+      for (v = 0; v < vouchers; v++) {
+        printf "%s{\"name\": \"Gift\", \"value\": %d, \"covers\": [%s]}",
+          (v ? "," : ""), items / vouchers, covers(v)
+      }
+      print "]}]"
+    }'
+}
+
+crowded_basket 10000 1000 > in
+timeout 20 "$PROGRAM" in > out || { echo "a crowded basket was too slow, or failed"; exit 1; }
+test "$(tail -n 1 out)" = 'Overcharged: 1 of 1 basket, by 5000.00 in all.'
