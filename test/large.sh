@@ -31,20 +31,24 @@ baskets 1 500 | "$PROGRAM" > out
 test "$(tail -n 1 out)" = 'Overcharged: 1 of 1 basket, by 500.00 in all.'
 
 # Prints one basket of $1 items in ten categories, and $2 vouchers that are worth as much in all.
-# The items cost 1.00 on average, and are scanned a category at a time. A tenth of the vouchers
-# cover all ten categories, the next tenth cover the first nine, and so on, so the old routine loses
-# half of their value.
+# The items cost 1.00 on average, and are scanned a category at a time. The vouchers come in ten
+# batches, and $3 says what those cover:
+#   nested: all ten categories, then the first nine, and so on. The old routine loses half of them.
+#   chain: two neighboring categories each, and last just the first. It loses that last batch.
 crowded_basket() {
-  awk -v items="$1" -v vouchers="$2" '
+  awk -v items="$1" -v vouchers="$2" -v shape="$3" '
     function cents(i,    size, at) {
       size = items / 10
       at = i % size
       return 100 + (at < size / 2 ? 1 : -1) * (int(i / size + at % (size / 2)) ^ 2 % 97)
     }
-    function covers(v,    c, list) {
-      list = "\"0\""
-      for (c = 1; c < 10 - int(10 * v / vouchers); c++) list = list ",\"" c "\""
+    function categories(first, last,    list) {
+      for (list = "\"" first "\""; first < last; ) list = list ",\"" (++first) "\""
       return list
+    }
+    function covers(batch) {
+      if (shape == "nested") return categories(0, 9 - batch)
+      return batch < 9 ? categories(batch, batch + 1) : categories(0, 0)
     }
     BEGIN {
       printf "[{\"id\": \"1\", \"items\": ["
@@ -54,13 +58,21 @@ crowded_basket() {
       }
       printf "], \"vouchers\": ["
       for (v = 0; v < vouchers; v++) {
-        printf "%s{\"name\": \"Gift\", \"value\": %d, \"covers\": [%s]}",
-          (v ? "," : ""), items / vouchers, covers(v)
+        printf "%s{\"name\": \"Gift\", \"value\": %de-2, \"covers\": [%s]}",
+          (v ? "," : ""), 100 * items / vouchers, covers(int(10 * v / vouchers))
       }
       print "]}]"
     }'
 }
 
-crowded_basket 10000 1000 > in
-timeout 20 "$PROGRAM" in > out || { echo "a crowded basket was too slow, or failed"; exit 1; }
-test "$(tail -n 1 out)" = 'Overcharged: 1 of 1 basket, by 5000.00 in all.'
+# However a large basket is made up, the right answer has to come in seconds.
+for size in "10000 1000" "200000 10" "1000 5000"; do
+  for shape in nested chain; do
+    set -- $size
+    crowded_basket "$1" "$2" "$shape" > in
+    timeout 20 "$PROGRAM" in > out || { echo "$size $shape: too slow, or failed"; exit 1; }
+
+    if [ "$shape" = nested ]; then lost=$(($1 / 2)); else lost=$(($1 / 10)); fi
+    test "$(tail -n 1 out)" = "Overcharged: 1 of 1 basket, by $lost.00 in all."
+  done
+done
