@@ -51,4 +51,4 @@ The proofs start from a basket that has been read, and stop at the figures of it
 - The explanations. On generated baskets, the amounts that they name have to turn the old receipt's rows into the new one's, and add up, with cash rounding, to the overcharge.
 - Reading the input, choosing the baskets to show, and the summary, which refuses overcharges that add up to too much.
 
-100,000 baskets of 8 items take about 6 seconds and 360 MB. One basket of 10,000 items and 1,000 vouchers takes under a second, but the time grows faster than a basket's size: 200,000 items take a minute.
+100,000 baskets of 8 items take about 3 seconds and 350 MB. One basket's time and memory grow with its items times its vouchers: 10,000 items and 1,000 vouchers take up to 650 MB, and about a second in ten categories, or 7 seconds in a hundred.

@@ -9,8 +9,10 @@ type Arc { to: Size, opposite: Size, room: Amount, cost: Int }
 
 pub type Network { arcs: List<List<Arc>> }  // for each node, the arcs that leave it
 
-// The last arc of the cheapest route to a node, and that route's cost.
-type Arrival { cost: Int, from: Size, arc: Size }
+// The best route is the cheapest, and then the shortest, so that it can't go round a free loop.
+type Distance { cost: Int, length: Int }
+
+Distance is Ordered
 
 pub fn Network.new(nodes: Size) -> Network { Network { arcs: List.filled_by(nodes, _ => []) } }
 
@@ -32,46 +34,66 @@ pub fn Network.room_from(self, node: Size) -> Map<Size, Amount> {
   room
 }
 
+fn Distance.after(self, arc: Arc) -> Distance {
+  Distance { cost: @cost + arc.cost, length: @length + 1 }
+}
+
 // A refund can make a longer route cheaper, so a node may be visited again.
-fn Network.cheapest_routes(self, source: Size) -> List<Arrival?> {
-  var arrivals: List<Arrival?> = @arcs.map(_ => none), queue = Deque<(Size, Int)>()
-  arrivals[source] = Arrival { cost: 0, from: source, arc: 0 }
-  queue.push_back((source, 0))
-  while queue.pop_front() is some((from, so_far)) {
-    for at, arc in @arcs[from] {
-      cost = so_far + arc.cost
-      if arc.room == 0 or (arrivals[arc.to] is some(known) and known.cost <= cost) { continue }
-      arrivals[arc.to] = Arrival { cost, from, arc: at }
-      queue.push_back((arc.to, cost))
+fn Network.distances_from(self, source: Size) -> List<Distance?> {
+  var distances: List<Distance?> = @arcs.map(_ => none), queue = Deque<(Size, Distance)>()
+  start = Distance { cost: 0, length: 0 }
+  distances[source] = start
+  queue.push_back((source, start))
+  while queue.pop_front() is some((node, so_far)) {
+    if distances[node] != so_far { continue }  // A better route has been found since.
+    for arc in @arcs[node] {
+      distance = so_far.after(arc)
+      if arc.room == 0 or (distances[arc.to] is some(known) and known <= distance) { continue }
+      distances[arc.to] = distance
+      queue.push_back((arc.to, distance))
     }
   }
 
-  arrivals
+  distances
 }
 
-// Sends as much along the route as its narrowest arc allows.
-fn Network.follow(edit self, route: [Arrival]) {
-  amount = route.map(step => @arcs[step.from][step.arc].room).min() else panic("a route has an arc")
-  for step in route {
-    arc = @arcs[step.from][step.arc]
-    @arcs[step.from][step.arc].room -= amount
+// Sends as much as the narrowest arc allows. The route leaves each of its nodes by the chosen arc.
+fn Network.follow(edit self, route: [Size], chosen: [Size]) {
+  amount = route.map(node => @arcs[node][chosen[node]].room).min() else panic("a route has an arc")
+  for node in route {
+    arc = @arcs[node][chosen[node]]
+    @arcs[node][chosen[node]].room -= amount
     @arcs[arc.to][arc.opposite].room += amount
+  }
+}
+
+// Fills every route that's as good as the best, as in Dinic's algorithm. Each node goes through its
+// arcs just once, which is what keeps a large network from taking minutes.
+fn Network.fill_best_routes(edit self, source: Size, sink: Size, distances: [Distance?]) {
+  var chosen: List<Size> = @arcs.map(_ => 0), route: List<Size> = [source]
+  while route.last() is some(node) {
+    arc = @arcs[node].get(chosen[node]) else {
+      _ = route.pop()
+      if route.last() is some(before) { chosen[before] += 1 }
+      continue
+    }
+
+    if arc.room == 0 or distances[arc.to] != distances[node].map(so_far => so_far.after(arc)) {
+      chosen[node] += 1
+    } else if arc.to == sink {
+      @follow(route, chosen)
+      route.truncate(1)
+    } else {
+      route.push(arc.to)
+    }
   }
 }
 
 // Returns, for each node, whether more could still reach it from the source.
 pub fn Network.fill(edit self, source: Size, sink: Size) -> List<Bool> {
   loop {
-    arrivals = @cheapest_routes(source)
-    if arrivals[sink] is none { return arrivals.map(arrival => arrival is not none) }
-
-    var route = List<Arrival>(), node = sink
-    while node != source {
-      step = arrivals[node] else panic("a route leads back to the source")
-      route.push(step)
-      node = step.from
-    }
-
-    @follow(route)
+    distances = @distances_from(source)
+    if distances[sink] is none { return distances.map(distance => distance is not none) }
+    @fill_best_routes(source, sink, distances)
   }
 }
