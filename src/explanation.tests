@@ -227,3 +227,13 @@ test "goods that only share a name aren't taken for the same" {
   items = [item("Roll", "dairy", 1), item("Roll", "bakery", 1)]
   expect explained(items, [grocery(1), dairy(1)])[1].starts_with("  Voucher 1 (Grocery) spent 1.00")
 }
+
+// Hebrew and Arabic names often have an invisible mark beside a number, to keep it in place.
+test "a name with a direction mark reads as it does on the receipts" {
+  items = [item("חלב 3%\u{200f}", "dairy", 1), item("Bread", "bakery", 1)]
+  sale = Basket { id: "7\u{200e}", items, vouchers: [grocery(1), dairy(1)] }
+  compared = Comparison.of(sale, 0.05)
+  expect printing.receipts(sale.id, compared).contains("for חלב 3% ")
+  expect explain(compared).contains("It now spends 1.00 on חלב 3% instead.")
+  expect printing.receipts(sale.id, compared).starts_with("Basket 7\n")
+}
