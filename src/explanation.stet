@@ -2,11 +2,10 @@
 //
 // The matching starts from the old routine's choices and moves as little as it can.
 // So every difference between the two allocations is part of the reason.
-import printf { replace_control_chars }
 import ./allocation { Allocation }
 import ./comparison { Comparison }
 import ./money { Amount }
-import ./printing { line_label, voucher_label }
+import ./printing { displayed, line_label, voucher_label }
 
 // Lines of the same goods count as one, so that a sentence names them once.
 data Goods { label: Text, category: Text }
@@ -68,7 +67,7 @@ pub fn explain(compared: Comparison) -> Text {
   }
 
   for reason in voucher_reasons(compared.old_receipt.allocation, compared.new_receipt.allocation) {
-    text.add("  {replace_control_chars(reason)}\n")
+    text.add("  {displayed(reason)}\n")
   }
 
   if overcharge != shortfall {

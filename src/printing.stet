@@ -1,10 +1,12 @@
 // Receipts as text.
-import printf { replace_control_chars }
 import unicode
 import ./basket { Line, Voucher }
 import ./comparison { Comparison }
 import ./money { Money }
 import ./receipt { Receipt }
+
+// Makes text safe to print just as the receipts' table does, so that a name always reads the same.
+pub fn displayed(text: Str) -> Text { unicode.format_table([[text]], []).trim_suffix("\n") }
 
 // Vouchers often share a name, so each gets its number in the order scanned.
 pub fn voucher_label(vouchers: [Voucher], at: Size) -> Text {
@@ -57,5 +59,5 @@ pub fn receipts(id: Str, compared: Comparison) -> Text {
   var rows = receipt_rows("Old receipt", compared.old_receipt)
   rows.push([])
   rows.append(receipt_rows("New receipt", compared.new_receipt))
-  "Basket {replace_control_chars(id)}\n\n" + unicode.format_table(rows, [:left, :right, :right])
+  "Basket {displayed(id)}\n\n" + unicode.format_table(rows, [:left, :right, :right])
 }
