@@ -237,3 +237,16 @@ test "a name with a direction mark reads as it does on the receipts" {
   expect explain(compared).contains("It now spends 1.00 on חלב 3% instead.")
   expect printing.receipts(sale.id, compared).starts_with("Basket 7\n")
 }
+
+test "an explanation tells apart goods that only share a name" {
+  items = [item("Roll", "dairy", 1), item("Roll", "bakery", 1)]
+  expect explained(items, [grocery(1), dairy(1)])[1]
+    == "  Voucher 1 (Grocery) spent 1.00 on Item 1 (Roll), which other vouchers could pay."
+      + " It now spends 1.00 on Item 2 (Roll) instead."
+}
+
+test "a pack of four isn't taken for four single ones" {
+  items = [Item { ..item("Yogurt", "dairy", 1), quantity: 4 }, item("Yogurt x4", "dairy", 4)]
+  no_packs = Voucher { ..dairy(4), excludes: ["Yogurt x4"] }
+  expect blamed(explained(items, [grocery(4), no_packs])) == ["1", "2"]
+}
