@@ -1,8 +1,10 @@
+import random
 import ./basket { Basket, Item, Voucher }
 import ./money { Money }
 import ./printed { PrintedReceipt, PrintedVoucher, Row, amount_for, read_amount }
 import ./printing
-import ./samples { DrawnBasket, dairy, grocery }
+import ./samples { DrawnBasket, Good, dairy, grocery }
+import ./tender { Coin }
 
 fn item(name: Str, category: Str, price: Amount) -> Item { Item { name, category, price } }
 
@@ -122,9 +124,8 @@ fn check_wording(
 }
 
 // Checks the explanation against the two printed receipts, and returns its lines.
-fn check_explanation(drawn: DrawnBasket) -> List<Text> {
-  sale = drawn.basket()
-  compared = Comparison.of(sale, drawn.coin())
+fn check_explanation(sale: Basket, coin: Coin) -> List<Text> {
+  compared = Comparison.of(sale, coin)
   (old_paper, new_paper) = printed.read_receipts(printing.receipts(sale.id, compared))
   lines = explain(compared).lines().map(line => "{line}")
 
@@ -153,11 +154,12 @@ fn check_explanation(drawn: DrawnBasket) -> List<Text> {
 }
 
 test "an explanation agrees with the receipts, and adds up to the overcharge" (drawn: DrawnBasket) {
-  _ = check_explanation(drawn)
+  _ = check_explanation(drawn.basket(), drawn.coin())
 }
 
 test "explanations agree with the receipts when vouchers only just cover the basket" {
-  lines = samples.close_baskets(5000).flat_map(drawn => check_explanation(drawn))
+  lines =
+    samples.close_baskets(5000).flat_map(drawn => check_explanation(drawn.basket(), drawn.coin()))
 
   // Each kind of sentence was tried.
   for words in ["could pay. ", ") had ", ", and had ", "which cash rounding made"] {
@@ -249,4 +251,40 @@ test "a pack of four isn't taken for four single ones" {
   items = [Item { ..item("Yogurt", "dairy", 1), quantity: 4 }, item("Yogurt x4", "dairy", 4)]
   no_packs = Voucher { ..dairy(4), excludes: ["Yogurt x4"] }
   expect blamed(explained(items, [grocery(4), no_packs])) == ["1", "2"]
+}
+
+// These can print the same as each other, or as another with its quantity or its number.
+const lookalikes: List<Text> = [
+  "Roll",
+  "Roll x2",
+  "Roll\u{200f}",
+  "Roll\n",
+  "Roll\t",
+  "Item 1 (Roll)",
+  "Bun",
+]
+
+fn with_lookalikes(take sale: Basket, edit rng: random.Rng) -> Basket {
+  var names = Map<Text, Text>()
+  for good in Good.all { names[good.name] = lookalikes[rng.below(lookalikes.size)] }
+  for edit goods in sale.items { goods.name = names[goods.name] }
+  for edit voucher in sale.vouchers { voucher.excludes = voucher.excludes.map(name => names[name]) }
+  sale
+}
+
+test "whatever goods are called, different ones can be told apart, and are explained" {
+  var rng = random.new(3)
+  for drawn in samples.close_baskets(1000) {
+    sale = with_lookalikes(drawn.basket(), edit rng)
+    (paper, _) = printed.read_receipts(printing.receipts("7", Comparison.of(sale, drawn.coin())))
+    for at, goods in sale.items {
+      for other_at, other in sale.items {
+        if paper.goods[at].label != paper.goods[other_at].label { continue }
+        expect (goods.name, goods.category, goods.quantity)
+          == (other.name, other.category, other.quantity)
+      }
+    }
+
+    _ = check_explanation(sale, drawn.coin())
+  }
 }
