@@ -22,6 +22,6 @@
 - Cash has to be a multiple of the smallest coin.
 - The new receipt moves as little voucher value to other lines as it takes for vouchers to pay the most, and no voucher pays less than it did. So when vouchers are worth more than their goods, which of them has value unused can depend on the order scanned.
 - A basket is overcharged if it cost more after cash rounding, counting what's left to pay. A difference that rounding hides is explained, but isn't counted.
-- An explanation adds together lines that have the same name, category and quantity.
+- If two different goods in a basket would read the same, such as a `Roll` in each of two categories, its receipts and explanation number every line, as in `Item 2 (Roll)`. Otherwise an explanation adds together lines that have the same name, category and quantity.
 - One mistake in the input, such as an unknown field, refuses the whole file, and no receipt is printed.
 - A total, or a line before its discount, that doesn't fit in a 64-bit count of cents is refused.

@@ -5,35 +5,31 @@
 import ./allocation { Allocation }
 import ./comparison { Comparison }
 import ./money { Amount }
-import ./printing { displayed, line_label, voucher_label }
+import ./printing { displayed, line_labels, voucher_label }
 
-// Lines of the same goods count as one, so that a sentence names them once.
-data Goods { label: Text, category: Text }
-
-// For each voucher, what it pays toward each of the goods.
-fn amounts_by_voucher(paid: Allocation) -> List<Map<Goods, Amount>> {
-  var amounts = paid.vouchers.map(_ => Map<Goods, Amount>())
+// For each voucher, what it pays toward each label. So a sentence names the same goods just once.
+fn amounts_by_voucher(paid: Allocation, labels: [Text]) -> List<Map<Text, Amount>> {
+  var amounts = paid.vouchers.map(_ => Map<Text, Amount>())
   for share in paid.shares {
-    line = paid.lines[share.line]
-    goods = Goods { label: line_label(line), category: line.category }
-    amounts[share.voucher].get_or_insert(goods, 0) += share.amount
+    amounts[share.voucher].get_or_insert(labels[share.line], 0) += share.amount
   }
 
   amounts
 }
 
 // Lists the goods that get more from `these` than from `those`, as in "2.00 on Milk".
-fn excess(these: Map<Goods, Amount>, those: Map<Goods, Amount>) -> List<Text> {
+fn excess(these: Map<Text, Amount>, those: Map<Text, Amount>) -> List<Text> {
   these.filter_map((goods, amount) => {
     more = amount - (those.get(goods) else 0)
-    if more > 0 { "{more} on {goods.label}" } else { none }
+    if more > 0 { "{more} on {goods}" } else { none }
   })
 }
 
 // Has a sentence for each voucher that the two routines spent differently.
 fn voucher_reasons(scanned: Allocation, matched: Allocation) -> List<Text> {
-  old_amounts = amounts_by_voucher(scanned)
-  new_amounts = amounts_by_voucher(matched)
+  labels = line_labels(scanned.lines)
+  old_amounts = amounts_by_voucher(scanned, labels)
+  new_amounts = amounts_by_voucher(matched, labels)
   var reasons = List<Text>()
   for at in 0..scanned.vouchers.size {
     misspent = excess(old_amounts[at], new_amounts[at])

@@ -13,8 +13,27 @@ pub fn voucher_label(vouchers: [Voucher], at: Size) -> Text {
   "Voucher {at + 1} ({vouchers[at].name})"
 }
 
-pub fn line_label(line: Line) -> Text {
+fn plain_label(line: Line) -> Text {
   if line.quantity == 1 { line.name } else { "{line.name} x{line.quantity}" }
+}
+
+// Whether a reader could take two different goods for the same, such as a Roll in each of two
+// categories, or four of Yogurt and a pack named "Yogurt x4".
+fn has_lookalikes(lines: [Line]) -> Bool {
+  var first_seen = Map<Text, Size>()
+  for at, line in lines {
+    first = lines[first_seen.get_or_insert(unicode.name_key(displayed(plain_label(line))), at)]
+    if first.name != line.name or first.category != line.category { return true }
+  }
+
+  false
+}
+
+// Lines have the same label only if they're the same goods. If any need a number for that, they all
+// get one, so that no name can be mistaken for a numbered label.
+pub fn line_labels(lines: [Line]) -> List<Text> {
+  if not has_lookalikes(lines) { return lines.map(line => plain_label(line)) }
+  List.filled_by(lines.size, at => "Item {at + 1} ({plain_label(lines[at])})")
 }
 
 // From the total down, the last column adds up to what's left to pay.
@@ -22,10 +41,10 @@ fn entry(label: Str, amount: Money) -> List<Text> { ["  {label}", "", "{amount}"
 
 fn detail(label: Str, amount: Money) -> List<Text> { ["    {label}", "{amount}"] }
 
-fn receipt_rows(title: Str, receipt: Receipt) -> List<List<Text>> {
+fn receipt_rows(title: Str, receipt: Receipt, labels: [Text]) -> List<List<Text>> {
   paid = receipt.allocation
   var rows: List<List<Text>> = [[title]]
-  for line in paid.lines { rows.push(entry(line_label(line), line.amount)) }
+  for at, line in paid.lines { rows.push(entry(labels[at], line.amount)) }
   rows.push(entry("Total", receipt.total()))
 
   shares = paid.shares.group_by(share => share.voucher)
@@ -33,9 +52,7 @@ fn receipt_rows(title: Str, receipt: Receipt) -> List<List<Text>> {
     unused = paid.unused[at]
     rows.push(entry(voucher_label(paid.vouchers, at), unused - voucher.value))
     if shares.get(at) is some(own) {
-      for share in own {
-        rows.push(detail("for {line_label(paid.lines[share.line])}", share.amount))
-      }
+      for share in own { rows.push(detail("for {labels[share.line]}", share.amount)) }
     }
 
     if unused > 0 { rows.push(detail("unused", unused)) }
@@ -56,8 +73,9 @@ fn receipt_rows(title: Str, receipt: Receipt) -> List<List<Text>> {
 
 // The receipts share a table, so that their columns line up.
 pub fn receipts(id: Str, compared: Comparison) -> Text {
-  var rows = receipt_rows("Old receipt", compared.old_receipt)
+  labels = line_labels(compared.new_receipt.allocation.lines)
+  var rows = receipt_rows("Old receipt", compared.old_receipt, labels)
   rows.push([])
-  rows.append(receipt_rows("New receipt", compared.new_receipt))
+  rows.append(receipt_rows("New receipt", compared.new_receipt, labels))
   "Basket {displayed(id)}\n\n" + unicode.format_table(rows, [:left, :right, :right])
 }
