@@ -35,3 +35,16 @@ test "the largest amount can be sent, and what's before the narrowest arc is sti
   expect network.fill(source, sink) == [true, false, true]
   expect network.room_from(sink).get(2) == most - 0.01
 }
+
+// The first cent goes from 2 by 3 and 4, for 2. The second costs 5 if it goes straight to the sink,
+// but 3 - 2 + 3 if it goes by 4, back to 3 and on.
+test "undoing a route refunds its cost" {
+  first: List<(Size, Size, Amount, Size)> = [(2, 3, 0.01, 0), (3, 4, 0.01, 2), (4, sink, 0.01, 0)]
+  var network = network_of(
+    5,
+    first + [(source, 2, 0.02, 0), (2, sink, 0.01, 5), (2, 4, 0.01, 3), (3, sink, 0.01, 3)],
+  )
+
+  _ = network.fill(source, sink)
+  expect network.room_from(sink) == Map.of_pairs([(3, 0.01), (4, 0.01)])
+}
