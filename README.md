@@ -40,12 +40,13 @@ The proofs start from a basket that has been read, and stop at the figures of it
 
 **Checked on every basket.** The matching and the C module aren't proved. Their answers go through checks, and the command stops without printing a receipt if one fails. It's proved that, for answers that pass:
 - Both receipts have one line for each of the basket's items, with its name, category and quantity, at the price that the rule in NOTES.md gives. So a change to the C module's prices has to be made in src/pricing.stet too.
-- On either receipt, no voucher pays for an item of the basket that it excludes or doesn't cover, or pays more than its value, and no item is overpaid.
+- On either receipt, no voucher pays for an item of the basket that it excludes or doesn't cover, or pays more than its value, and no item is overpaid. An exclusion counts only if it's spelled exactly as the item's name is.
 - No other use of the vouchers pays more than the new receipt's does, and the new receipt never costs the customer more than the old one. The overcharge is exactly the difference.
 - On the new receipt, the customer's cost, the amount left to pay, the rounding and the change are the same in whatever order the basket's items, vouchers and cards were scanned.
 
 **Only tested**
 - That the checks always pass. The matching and the prices are compared with slow models on generated input.
+- That the new receipt moves as little voucher value as it can, and that no voucher pays less than it did. The claims alone allow any matching that pays the most.
 - That the C module spends vouchers in the order scanned, against a slow model, and when it calls a total too large, on examples.
 - Printing. Generated baskets' receipts are read back, and each row is compared with the basket and the proved figures. The command is also run on shuffled baskets, and has to print the same totals on the new receipt.
 - The explanations. On generated baskets, the amounts that they name have to turn the old receipt's rows into the new one's, and add up, with cash rounding, to the overcharge.

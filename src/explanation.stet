@@ -1,7 +1,7 @@
 // Says why the old routine demanded more.
 //
-// The matching starts from the old routine's choices and moves as little as it can.
-// So every difference between the two allocations is part of the reason.
+// The matching starts from the old routine's choices and moves as little as it can. So every
+// difference between the two allocations is part of the reason.
 import ./allocation { Allocation }
 import ./comparison { Comparison }
 import ./money { Amount }
