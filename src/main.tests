@@ -2,7 +2,7 @@
 import json
 import random
 import server/scenarios { CommandResult, run_command }
-import ./basket { Basket }
+import ./basket { Basket, Item, Voucher }
 import ./comparison { Comparison }
 import ./printed { PrintedReceipt }
 import ./samples { DrawnBasket }
@@ -149,5 +149,86 @@ test "the new receipt's figures stay the same where order changes the old one's"
     }
 
     expect changed >= 50
+  })
+}
+
+// A basket of one item and one voucher.
+fn meal(id: Str, name: Str, category: Str, covers: Str, excludes: List<Text>) -> Basket {
+  Basket {
+    id,
+    items: [Item { name, category, price: 4 }],
+    vouchers: [Voucher { name: "Meal", value: 5, covers: [covers], excludes }],
+  }
+}
+
+fn expect_refusal(baskets: List<Basket>, message: Str) {
+  for options in ["", "--overcharged"] {
+    expect run_command(options, input: json.encode(baskets)) == refusal(message)
+  }
+}
+
+const hint = " (check case, outer whitespace and how accents are encoded)"
+
+test "an exclusion that nearly matches an item is refused" with scenarios {
+  with_tool(() => {
+    expect_refusal(
+      [meal("2001", "Beer", "drinks", "drinks", ["beer"])],
+      `basket 2001: Voucher 1 (Meal) excludes "beer", but an item has "Beer"` + hint,
+    )
+
+    expect_refusal(
+      [meal("2001", "Beer", "drinks", "drinks", ["Cider", "Beer "])],
+      `basket 2001: Voucher 1 (Meal) excludes "Beer ", but an item has "Beer"` + hint,
+    )
+
+    expect_refusal(
+      [meal("2003", "Ros\u{e9}", "drinks", "drinks", ["ROSE\u{301}"])],
+      "basket 2003: Voucher 1 (Meal) excludes \"ROSE\u{301}\", but an item has \"Ros\u{e9}\""
+        + hint,
+    )
+
+    // An exact match for one item doesn't excuse a near miss on another.
+    var both = meal("2004", "Beer", "drinks", "drinks", ["Beer"])
+    both.items.push(Item { name: "BEER", category: "drinks", price: 4 })
+    expect_refusal(
+      [both],
+      `basket 2004: Voucher 1 (Meal) excludes "Beer", but an item has "BEER"` + hint,
+    )
+  })
+}
+
+test "a category that nearly matches an item's refuses the whole file" with scenarios {
+  var milk = meal("2002", "Milk", "dairy", "bakery", [])
+  milk.vouchers.push(Voucher { name: "Welfare", value: 5, covers: ["fruit", "Dairy "] })
+  with_tool(() => {
+    expect_refusal(
+      basket.parse(sample) + [milk],
+      `basket 2002: Voucher 2 (Welfare) covers "Dairy ", but an item has "dairy"` + hint,
+    )
+  })
+}
+
+test "a near miss that decides nothing is taken as it is" with scenarios {
+  var sale = meal("2005", "Beer", "drinks", "drinks", ["beer", "Beer", "Rosé", "wine", "Cider"])
+  sale.items.push(Item { name: "Rose", category: "drinks", price: 2 })
+  sale.items.push(Item { name: "Wine", category: "cellar", price: 6 })
+  receipt = """
+      Beer                     4.00
+      Rose                     2.00
+      Wine                     6.00
+      Total                   12.00
+      Voucher 1 (Meal)        -2.00
+        for Rose        2.00
+        unused          3.00
+      Left to pay             10.00
+
+    """
+
+  with_tool(() => {
+    expect run_command("", input: json.encode([sale])) == CommandResult {
+      stdout: "Basket 2005\n\nOld receipt\n{receipt}\nNew receipt\n{receipt}\n"
+        + "The old routine demanded nothing more.\n\n"
+        + "Overcharged: 0 of 1 basket, by 0.00 in all.\n",
+    }
   })
 }
