@@ -4,12 +4,15 @@ import ./comparison { Comparison }
 import ./explanation
 import ./money { Money }
 import ./printing
+import ./spelling { has_near_miss }
 import ./tender { Coin }
 
 pub data RefusedBasket { id: Text, reason: Text }
 
 // Fails if any basket is refused, so that a summary never leaves one out.
 pub fn report(baskets: [Basket], coin: Coin, only_overcharged: Bool) -> Text {
+  claim if succeeds { every sale in baskets { not has_near_miss(sale) } }
+
   var text = "", overcharged = 0, total: Money = 0
   for sale in baskets {
     compared = Comparison.of(sale, coin) catch refusal {
