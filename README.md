@@ -28,6 +28,15 @@ The input is a JSON list of baskets, as in [examples/baskets.json](examples/bask
 | voucher | `name`, `value`, `covers` (a list of categories) | `excludes` (a list of item names) |
 | card | `name`, `limit` (the most to charge) | |
 
+### Near-miss spellings
+Names and categories are compared exactly, as the old register compares them. Two spellings are *alike* if they differ only in upper and lower case, in whitespace at either end, or in whether an accented letter is one character or two. If taking alike spellings as equal would change whether a voucher may pay for an item of its basket, whatever the amounts, that's a mistake in the input. One such near miss is reported:
+
+    split-payments: basket 2001: Voucher 1 (Meal) excludes "beer", but an item has "Beer" (check case, outer whitespace and how accents are encoded)
+
+A near miss that changes nothing is allowed, such as one on goods that the voucher doesn't cover anyway, or `beer` listed beside `Beer`. So is an exclusion of goods that aren't in the basket.
+
+That has limits. `excludes` holds item names and not categories, so excluding `drinks` doesn't exclude `Beer`. A real misspelling, such as `Bear`, or `Rose` for `Rosé`, can't be noticed.
+
 ## What's proved, and what isn't
 The proofs start from a basket that has been read, and stop at the figures of its two receipts, before they're printed. They don't rule out a stop with no receipt.
 
@@ -36,11 +45,15 @@ The proofs start from a basket that has been read, and stop at the figures of it
 - Each card in turn pays what the vouchers and earlier cards leave, up to its limit.
 - If cash is handed over and covers the rest, rounded to the nearest coin with a tie going up, the register keeps just that and nothing is left to pay. Otherwise there's no rounding and no change.
 - The cash that's kept and the change are whole numbers of coins, and change is never more than the cash handed over.
-- A basket is refused only if its cash isn't a whole number of coins, or the C module says that its total is too large.
+- Working them out is refused only if the basket's cash isn't a whole number of coins, or the C module says that its total is too large.
+
+**Proved,** of the input
+- There's no report, and so no receipt, if any basket has a near miss that changes whether a voucher may pay for an item.
+- The search for one finds it just when the basket has one, in whatever order its items and vouchers were scanned. Which spellings are alike is left to Stet's `unicode.name_key`.
 
 **Checked on every basket.** The matching and the C module aren't proved. Their answers go through checks, and the command stops without printing a receipt if one fails. It's proved that, for answers that pass:
 - Both receipts have one line for each of the basket's items, with its name, category and quantity, at the price that the rule in NOTES.md gives. So a change to the C module's prices has to be made in src/pricing.stet too.
-- On either receipt, no voucher pays for an item of the basket that it excludes or doesn't cover, or pays more than its value, and no item is overpaid. An exclusion counts only if it's spelled exactly as the item's name is.
+- On either receipt, no voucher pays for an item of the basket that it excludes or doesn't cover, or pays more than its value, and no item is overpaid.
 - No other use of the vouchers pays more than the new receipt's does, and the new receipt never costs the customer more than the old one. The overcharge is exactly the difference.
 - On the new receipt, the customer's cost, the amount left to pay, the rounding and the change are the same in whatever order the basket's items, vouchers and cards were scanned.
 
@@ -50,6 +63,7 @@ The proofs start from a basket that has been read, and stop at the figures of it
 - That the C module spends vouchers in the order scanned, against a slow model, and when it calls a total too large, on examples.
 - Printing. Generated baskets' receipts are read back, and each row is compared with the basket and the proved figures. The command is also run on shuffled baskets, and has to print the same totals on the new receipt.
 - The explanations. On generated baskets, the amounts that they name have to turn the old receipt's rows into the new one's, and add up, with cash rounding, to the overcharge.
+- Which spellings are alike, that other baskets aren't refused, and that the message names a near miss that matters. Generated baskets are compared with a model that has its own table of spellings.
 - Reading the input, choosing the baskets to show, and the summary, which refuses overcharges that add up to too much.
 
 100,000 baskets of 8 items take about 3 seconds and 350 MB. One basket's time and memory grow with its items times its vouchers: 10,000 items and 1,000 vouchers take up to 650 MB, and about a second in ten categories, or 7 seconds in a hundred.

@@ -1,20 +1,33 @@
 // Goes through a list of baskets, and finds those that the old routine overcharged.
-import ./basket { Basket }
+import ./basket { Basket, Voucher }
 import ./comparison { Comparison }
 import ./explanation
 import ./money { Money }
 import ./printing
-import ./spelling { has_near_miss }
+import ./spelling { NearMiss, has_near_miss }
 import ./tender { Coin }
 
 pub data RefusedBasket { id: Text, reason: Text }
 
+// The two spellings can look the same on a screen, so this also says how they may differ.
+fn near_miss_reason(miss: NearMiss, vouchers: [Voucher]) -> Text {
+  "{printing.voucher_label(vouchers, miss.voucher)} {miss.field.name} \"{miss.listed}\", "
+    + "but an item has \"{miss.scanned}\" "
+    + "(check case, outer whitespace and how accents are encoded)"
+}
+
 // Fails if any basket is refused, so that a summary never leaves one out.
 pub fn report(baskets: [Basket], coin: Coin, only_overcharged: Bool) -> Text {
-  claim if succeeds { every sale in baskets { not has_near_miss(sale) } }
+  claim if succeeds {
+    every sale in baskets { not has_near_miss(sale) }
+  }
 
   var text = "", overcharged = 0, total: Money = 0
   for sale in baskets {
+    if spelling.find_near_miss(sale) is some(miss) {
+      fail RefusedBasket { id: sale.id, reason: near_miss_reason(miss, sale.vouchers) }
+    }
+
     compared = Comparison.of(sale, coin) catch refusal {
       fail RefusedBasket { id: sale.id, reason: refusal.message }
     }

@@ -21,3 +21,49 @@ pub spec fn has_near_miss(sale: Basket) -> Bool {
     any item in sale.items { spelling_decides(voucher, item) }
   }
 }
+
+pub type Field = covers | excludes
+
+// A voucher, by its position, lists one spelling where an item has the other.
+pub data NearMiss { voucher: Size, field: Field, listed: Text, scanned: Text }
+
+// Each key, and one of the list's spellings that has it.
+fn by_key(list: [Text]) -> Map<Text, Text> { Map.of(list, entry => (name_key(entry), entry)) }
+
+// Returns the first in the order scanned. Each spelling's key is worked out only once.
+pub fn find_near_miss(sale: Basket) -> NearMiss? {
+  claim (result is not none) == has_near_miss(sale)
+
+  keys = sale.items.map(item => (name_key(item.category), name_key(item.name)))
+  for number, voucher in sale.vouchers {
+    covers = by_key(voucher.covers)
+    excludes = by_key(voucher.excludes)
+    for at, item in sale.items {
+      // If not even an alike category is covered, both answers are no.
+      (category_key, item_key) = keys[at]
+      category = covers.get(category_key) else continue
+      is_covered = voucher.covers.has(item.category)
+      if excludes.get(item_key) is some(name) {
+        if is_covered and not voucher.excludes.has(item.name) {
+          return NearMiss { voucher: number, field: :excludes, listed: name, scanned: item.name }
+        }
+      } else if not is_covered {
+        return NearMiss {
+          voucher: number,
+          field: :covers,
+          listed: category,
+          scanned: item.category,
+        }
+      }
+    }
+  }
+
+  none
+}
+
+// Whether a basket has a near miss is the same in any order of scanning.
+pub proof fn order_is_ignored(a: Basket, b: Basket) {
+  require is_permutation(a.items, b.items) and is_permutation(a.vouchers, b.vouchers)
+
+  claim (find_near_miss(a) is none) == (find_near_miss(b) is none)
+}
