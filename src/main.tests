@@ -232,3 +232,29 @@ test "a near miss that decides nothing is taken as it is" with scenarios {
     }
   })
 }
+
+fn gum(id: Str) -> Basket {
+  Basket { id, items: [Item { name: "Gum", category: "sweets", price: 1 }] }
+}
+
+test "an id that appears twice is refused, whether or not the contents match" with scenarios {
+  overcharged = basket.parse(sample)[0]
+  with_tool(() => {
+    expect_refusal(
+      [overcharged, gum("1043"), overcharged],
+      "basket 1042: the same id is at positions 1 and 3 in the file",
+    )
+
+    expect_refusal(
+      [gum("A7"), meal("A7", "Milk", "dairy", "dairy", [])],
+      "basket A7: the same id is at positions 1 and 2 in the file",
+    )
+  })
+}
+
+test "ids that differ at all are different sales" with scenarios {
+  with_tool(() => {
+    expect run_command("--overcharged", input: json.encode([gum("a7"), gum("A7")]))
+      == CommandResult { stdout: "Overcharged: 0 of 2 baskets, by 0.00 in all.\n" }
+  })
+}
