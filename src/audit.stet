@@ -16,8 +16,15 @@ fn near_miss_reason(miss: NearMiss, vouchers: [Voucher]) -> Text {
     + "(check case, outer whitespace and how accents are encoded)"
 }
 
+spec fn has_distinct_ids(baskets: [Basket]) -> Bool {
+  every later in 0..baskets.size {
+    every earlier in 0..later { baskets[earlier].id != baskets[later].id }
+  }
+}
+
 // Fails if any basket is refused, so that a summary never leaves one out.
 pub fn report(baskets: [Basket], coin: Coin, only_overcharged: Bool) -> Text {
+  claim if succeeds { has_distinct_ids(baskets) }
   claim if succeeds {
     every sale in baskets { not has_near_miss(sale) }
   }

@@ -64,3 +64,30 @@ test "the summary, and the baskets that are shown, agree with the printed receip
   expect report(baskets, 0.05, false) == whole + summary
   expect report(baskets, 0.05, true) == overcharged + summary
 }
+
+// These all differ, though some are alike, equal as numbers or printed the same.
+const ids: List<Text> = ["a7", "A7", "a7 ", "7", "07", "", "\u{e9}", "e\u{301}", "7\n", "7\t"]
+
+type IdNumber = Int where 0 <= it < 10
+
+test "each id is counted once, or two places that have it are reported" (
+  sales: List<(IdNumber, Bool)>,
+  only_overcharged: Bool,
+) {
+  baskets =
+    sales.map(((id, is_lucky)) => if is_lucky { lucky(ids[id]) } else { unlucky(ids[id], 3) })
+  text = report(baskets, 0.05, only_overcharged) catch refused {
+    positions = refused.reason.words().filter_map(word => word.to_int())
+    expect positions.size == 2 and positions[0] < positions[1]
+    for position in positions { expect baskets[position - 1].id == refused.id }
+    return
+  }
+
+  counted = Set.of(sales.map(sale => sale.0)).size
+  expect text.contains(" of {counted.with_noun("basket", "baskets")}, by ")
+}
+
+test "ids are compared exactly" {
+  expect report(ids.map(id => unlucky(id, 1)), 0.05, true)
+    .ends_with("Overcharged: 10 of 10 baskets, by 10.00 in all.\n")
+}
