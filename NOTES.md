@@ -2,7 +2,6 @@
 
 ## Open questions
 - **Should the Turkish dotted and dotless i count as case?** Case follows Unicode's default rules, which pair `i` with `I`. So `Rakı` and `RAKI` aren't alike, nor are `İçki` and `içki`, and that slip isn't noticed. Pairing them too would make `ı` alike to `i`, which is another letter.
-- **Is a basket id that appears twice the same sale?** Both are counted, so a sale that's exported twice doubles its overcharge. The file could be refused instead, unless registers reuse ids.
 
 ## Rules that must always hold
 1. A voucher never pays for an item that it excludes or doesn't cover, and never pays more than it's worth.
@@ -13,6 +12,7 @@
 6. The prices are the old register's, on both receipts.
 7. No receipt is printed on which case, outer whitespace or the encoding of an accent decided whether a voucher may pay for an item.
 8. Whether a basket is refused for a near miss doesn't depend on the order in which anything was scanned.
+9. The summary never counts an id twice.
 
 ## Other rules
 - A line's discount comes off first, and tax is added to the rest. Each is rounded once for the whole line, with half a cent going up.
@@ -28,5 +28,5 @@
 - A basket is overcharged if it cost more after cash rounding, counting what's left to pay. A difference that rounding hides is explained, but isn't counted.
 - If two different goods in a basket would read the same, such as a `Roll` in each of two categories, its receipts and explanation number every line, as in `Item 2 (Roll)`. Otherwise an explanation adds together lines that have the same name, category and quantity.
 - Case is ignored in full, so `Weißbier` and `WEISSBIER` are alike. Whitespace includes tabs and no-break spaces, but not characters of no width.
-- One mistake in the input, such as an unknown field, refuses the whole file, and no receipt is printed.
+- One mistake in the input, such as an unknown field, refuses the whole file, and no receipt is printed. A repeated id is reported before anything that's wrong with a basket's spellings, cash or total.
 - A total, or a line before its discount, that doesn't fit in a 64-bit count of cents is refused.

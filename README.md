@@ -28,6 +28,8 @@ The input is a JSON list of baskets, as in [examples/baskets.json](examples/bask
 | voucher | `name`, `value`, `covers` (a list of categories) | `excludes` (a list of item names) |
 | card | `name`, `limit` (the most to charge) | |
 
+An id names one sale, so two baskets with exactly the same id are a mistake in the input, whether or not their contents match. The message gives the id and both positions, counted from 1. Ids that differ at all, such as `a7` and `A7`, are different sales.
+
 ### Near-miss spellings
 Names and categories are compared exactly, as the old register compares them. Two spellings are *alike* if they differ only in upper and lower case, in whitespace at either end, or in whether an accented letter is one character or two. If taking alike spellings as equal would change whether a voucher may pay for an item of its basket, whatever the amounts, that's a mistake in the input. One such near miss is reported:
 
@@ -50,6 +52,7 @@ The proofs start from a basket that has been read, and stop at the figures of it
 **Proved,** of the input
 - There's no report, and so no receipt, if any basket has a near miss that changes whether a voucher may pay for an item.
 - The search for one finds it just when the basket has one, in whatever order its items and vouchers were scanned. Which spellings are alike is left to Stet's `unicode.name_key`.
+- There's no report, and so no summary, if two baskets have the same id. The check of ids refuses no other file.
 
 **Checked on every basket.** The matching and the C module aren't proved. Their answers go through checks, and the command stops without printing a receipt if one fails. It's proved that, for answers that pass:
 - Both receipts have one line for each of the basket's items, with its name, category and quantity, at the price that the rule in NOTES.md gives. So a change to the C module's prices has to be made in src/pricing.stet too.
@@ -64,6 +67,7 @@ The proofs start from a basket that has been read, and stop at the figures of it
 - Printing. Generated baskets' receipts are read back, and each row is compared with the basket and the proved figures. The command is also run on shuffled baskets, and has to print the same totals on the new receipt.
 - The explanations. On generated baskets, the amounts that they name have to turn the old receipt's rows into the new one's, and add up, with cash rounding, to the overcharge.
 - Which spellings are alike, that other baskets aren't refused, and that the message names a near miss that matters. Generated baskets are compared with a model that has its own table of spellings.
+- The positions that are reported for a repeated id.
 - Reading the input, choosing the baskets to show, and the summary, which refuses overcharges that add up to too much.
 
 100,000 baskets of 8 items take about 3 seconds and 350 MB. One basket's time and memory grow with its items times its vouchers: 10,000 items and 1,000 vouchers take up to 650 MB, and about a second in ten categories, or 7 seconds in a hundred.

@@ -22,12 +22,32 @@ spec fn has_distinct_ids(baskets: [Basket]) -> Bool {
   }
 }
 
+// An id names one sale.
+fn check_ids(baskets: [Basket]) {
+  claim succeeds == has_distinct_ids(baskets)
+
+  var seen = Map<Text, Size>()
+  for at, sale in baskets {
+    invariant every id, position in seen { position < at and baskets[position].id == id }
+
+    if seen.get(sale.id) is some(first) {
+      reason = "the same id is at positions {first + 1} and {at + 1} in the file"
+      fail RefusedBasket { id: sale.id, reason }
+    }
+
+    seen[sale.id] = at
+  }
+}
+
 // Fails if any basket is refused, so that a summary never leaves one out.
 pub fn report(baskets: [Basket], coin: Coin, only_overcharged: Bool) -> Text {
   claim if succeeds { has_distinct_ids(baskets) }
   claim if succeeds {
     every sale in baskets { not has_near_miss(sale) }
   }
+
+  // This comes first, since every other refusal names its basket by the id alone.
+  check_ids(baskets)
 
   var text = "", overcharged = 0, total: Money = 0
   for sale in baskets {
