@@ -76,3 +76,19 @@ for size in "10000 1000" "200000 10" "1000 5000"; do
     test "$(tail -n 1 out)" = "Overcharged: 1 of 1 basket, by $lost.00 in all."
   done
 done
+
+# Runs the program on the file in, which it has to refuse in seconds with a message that contains $1.
+expect_refusal() {
+  code=0
+  timeout 20 "$PROGRAM" in > out 2> err || code=$?
+  [ "$code" = 1 ] && [ ! -s out ] && grep -qF "$1" err ||
+    { echo "$1: exit code $code: $(cat err)"; exit 1; }
+}
+
+# A slip at the very end of a large input is still found.
+baskets 100000 1 | sed 's/"id": "99999"/"id": "0"/' > in
+expect_refusal 'basket 0: the same id is at positions 1 and 100000 in the file'
+
+crowded_basket 10000 1000 nested |
+  sed 's/]}]$/,{"name": "Meal", "value": 1, "covers": ["9"], "excludes": ["ITEM 9999"]}]}]/' > in
+expect_refusal 'Voucher 1001 (Meal) excludes "ITEM 9999", but an item has "Item 9999"'
