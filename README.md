@@ -37,17 +37,17 @@ Names and categories are compared exactly, as the old register compares them. Tw
 
 A near miss that changes nothing is allowed, such as one on goods that the voucher doesn't cover anyway, or `beer` listed beside `Beer`. So is an exclusion of goods that aren't in the basket.
 
-That has limits. `excludes` holds item names and not categories, so excluding `drinks` doesn't exclude `Beer`. A real misspelling, such as `Bear`, or `Rose` for `Rosé`, can't be noticed.
+That has limits. `excludes` holds item names and not categories, so excluding `drinks` doesn't exclude `Beer`. A real misspelling, such as `Bear`, or `Rose` for `Rosé`, can't be noticed. Nor can Turkish `Rakı` for `RAKI`, since case follows Unicode's default rules.
 
 ## What's proved, and what isn't
-The proofs start from a basket that has been read, and stop at the figures of its two receipts, before they're printed. They don't rule out a stop with no receipt.
+The proofs start from baskets that have been read, and stop at the figures of their receipts, before they're printed. They don't rule out a stop with no receipt.
 
 **Proved,** of both receipts
 - Payments, less change and adjusted for cash rounding, plus anything left to pay, equal the total exactly.
 - Each card in turn pays what the vouchers and earlier cards leave, up to its limit.
 - If cash is handed over and covers the rest, rounded to the nearest coin with a tie going up, the register keeps just that and nothing is left to pay. Otherwise there's no rounding and no change.
 - The cash that's kept and the change are whole numbers of coins, and change is never more than the cash handed over.
-- Working them out is refused only if the basket's cash isn't a whole number of coins, or the C module says that its total is too large.
+- Once ids and spellings have been checked, working out a basket's receipts is refused only if its cash isn't a whole number of coins, or the C module says that its total is too large.
 
 **Proved,** of the input
 - There's no report, and so no receipt, if any basket has a near miss that changes whether a voucher may pay for an item.
@@ -66,7 +66,7 @@ The proofs start from a basket that has been read, and stop at the figures of it
 - That the C module spends vouchers in the order scanned, against a slow model, and when it calls a total too large, on examples.
 - Printing. Generated baskets' receipts are read back, and each row is compared with the basket and the proved figures. The command is also run on shuffled baskets, and has to print the same totals on the new receipt.
 - The explanations. On generated baskets, the amounts that they name have to turn the old receipt's rows into the new one's, and add up, with cash rounding, to the overcharge.
-- Which spellings are alike, that other baskets aren't refused, and that the message names a near miss that matters. Generated baskets are compared with a model that has its own table of spellings.
+- Which spellings are alike, that a harmless near miss isn't refused, and that the message names a near miss that matters. Generated baskets are compared with a model that has its own table of spellings.
 - The positions that are reported for a repeated id.
 - Reading the input, choosing the baskets to show, and the summary, which refuses overcharges that add up to too much.
 
