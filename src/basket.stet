@@ -26,7 +26,10 @@ pub data Voucher {
   value: Amount,
   covers: List<Text>,         // the categories that it pays for
   excludes: List<Text> = [],  // the names of items in those categories that it doesn't pay for
+  paper: Bool = false,        // whether it can be used only once, or else keeps its balance
 }
+
+pub const max_paper_vouchers = 12  // in one basket
 
 // What one voucher pays toward one line. Each is named by its position in the basket.
 pub data Share { voucher: Size, line: Size, amount: Amount }

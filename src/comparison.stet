@@ -1,6 +1,6 @@
 // One basket, paid for by the old routine and by the new one.
 import ./allocation { Allocation, is_allowed, paid_in_all }
-import ./basket { Basket, Share }
+import ./basket { Basket, Share, max_paper_vouchers }
 import ./matching
 import ./money { Amount, Money }
 import ./old_register { OldRegister, TotalTooLarge }
@@ -12,6 +12,7 @@ import ./tender { Cash, CashPayment, Coin, are_charged_in_turn, is_taken_correct
 pub table Refusal | message: Str {
   total_too_large | "the total is too large"
   uneven_cash     | "the cash isn't a multiple of the smallest coin"
+  too_much_paper  | "a basket may have at most {max_paper_vouchers} paper vouchers"
 }
 
 pub type Comparison {
@@ -67,8 +68,10 @@ spec fn is_unbeatable(paid: Allocation) -> Bool {
 }
 
 pub fn Comparison.of(sale: Basket, coin: Coin) -> Comparison {
-  // There are only two reasons to refuse a basket.
+  // There are only three reasons to refuse a basket.
   claim (fails Refusal.uneven_cash) == (sale.cash.units % coin.units != 0)
+  claim (fails Refusal.too_much_paper)
+    == (sale.cash.units % coin.units == 0 and sale.vouchers.count(voucher => voucher.paper) > 12)
   claim (fails Refusal.total_too_large) == (OldRegister.price failed TotalTooLarge)
 
   claim if succeeds {
@@ -92,6 +95,10 @@ pub fn Comparison.of(sale: Basket, coin: Coin) -> Comparison {
   claim if succeeds { is_unbeatable(result.new_receipt.allocation) }
 
   if sale.cash.units % coin.units != 0 { fail Refusal.uneven_cash }
+  if sale.vouchers.count(voucher => voucher.paper) > max_paper_vouchers {
+    fail Refusal.too_much_paper
+  }
+
   cash = Cash { amount: sale.cash, coin }
   lines = old_register.price(sale.items) catch _ { fail Refusal.total_too_large }
 

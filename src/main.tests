@@ -5,7 +5,7 @@ import server/scenarios { CommandResult, run_command }
 import ./basket { Basket, Item, Voucher }
 import ./comparison { Comparison }
 import ./printed { PrintedReceipt }
-import ./samples { DrawnBasket }
+import ./samples { DrawnBasket, dairy, on_paper }
 
 fn with_tool(scene: fn()) { scenarios.run(main, autostart: false, scene) }
 
@@ -256,5 +256,29 @@ test "ids that differ at all are different sales" with scenarios {
   with_tool(() => {
     expect run_command("--overcharged", input: json.encode([gum("a7"), gum("A7")]))
       == CommandResult { stdout: "Overcharged: 0 of 2 baskets, by 0.00 in all.\n" }
+  })
+}
+
+fn chocolates(id: Str, coupons: Size) -> Basket {
+  coupon = Voucher { name: "Coupon", value: 1, covers: ["sweets"], paper: true }
+  Basket {
+    id,
+    items: [Item { name: "Chocolates", category: "sweets", price: 15 }],
+    vouchers: List.filled(coupons, coupon),
+  }
+}
+
+test "a basket may have 12 paper vouchers, beside any number of balances" with scenarios {
+  var full = chocolates("3006", 12)
+  full.vouchers.append(List.filled(13, dairy(1)))
+  with_tool(() => {
+    expect run_command("", input: json.encode([full, chocolates("3007", 12)])).exit_code == 0
+
+    message = "a basket may have at most 12 paper vouchers"
+    expect_refusal([chocolates("3010", 13)], "basket 3010: {message}")
+
+    // Even one that could pay nothing counts.
+    full.vouchers.push(on_paper(dairy(0)))
+    expect_refusal([gum("1"), full], "basket 3006: {message}")
   })
 }

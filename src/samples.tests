@@ -17,6 +17,8 @@ pub fn grocery(value: Amount) -> Voucher {
   Voucher { name: "Grocery", value, covers: ["dairy", "bakery"] }
 }
 
+pub fn on_paper(voucher: Voucher) -> Voucher { Voucher { ..voucher, paper: true } }
+
 pub fn share(voucher: Size, line: Size, amount: Amount) -> Share { Share { voucher, line, amount } }
 
 // Generated baskets have few goods and small amounts, so that vouchers often compete.
