@@ -22,6 +22,7 @@ pub type Comparison {
 }
   claim @evidence.allocation == @new_receipt.allocation
   claim @new_receipt.allocation.lines == @old_receipt.allocation.lines
+  claim @old_receipt.idle_paper is :canceled and @new_receipt.idle_paper is :handed_back
   claim cost(@new_receipt) <= cost(@old_receipt)
 
 spec fn is_paid_with(receipt: Receipt, sale: Basket, coin: Coin) -> Bool {
@@ -115,8 +116,8 @@ pub fn Comparison.of(sale: Basket, coin: Coin) -> Comparison {
 
   Comparison {
     evidence: proof_only(matched),
-    old_receipt: Receipt(scanned, sale.cards, cash),
-    new_receipt: Receipt(matched.allocation, sale.cards, cash),
+    old_receipt: Receipt(scanned, :canceled, sale.cards, cash),
+    new_receipt: Receipt(matched.allocation, :handed_back, sale.cards, cash),
   }
 }
 

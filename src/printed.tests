@@ -8,6 +8,8 @@ pub data PrintedVoucher {
   paid: Money,
   spent: List<Row> = [],  // its "for" rows
   unused: Money = 0,
+  lost: Money = 0,
+  handed_back: Money = 0,
 }
 
 // Payments are printed as negative amounts, but are positive here.
@@ -45,11 +47,15 @@ fn PrintedReceipt.add(edit self, line: Str) {
   amount = read_amount(last)
   if line.starts_with("    ") {
     edit voucher = @vouchers[@vouchers.size - 1]
-    if label == "unused" {
-      voucher.unused += amount
-    } else {
-      goods = label.strip_prefix("for ") else panic("a voucher has only these two kinds of row")
-      voucher.spent.push(Row { label: goods, amount })
+    if amount == 0 { panic("a voucher's rows are left out at 0.00") }
+    match label {
+      "unused" => voucher.unused += amount
+      "lost" => voucher.lost += amount
+      "handed back" => voucher.handed_back += amount
+      else => {
+        goods = label.strip_prefix("for ") else panic("a voucher has only these kinds of row")
+        voucher.spent.push(Row { label: goods, amount })
+      }
     }
 
     return

@@ -48,14 +48,16 @@ fn receipt_rows(title: Str, receipt: Receipt, labels: [Text]) -> List<List<Text>
   rows.push(entry("Total", receipt.total()))
 
   shares = paid.shares.group_by(share => share.voucher)
-  for at, voucher in paid.vouchers {
-    unused = paid.unused[at]
-    rows.push(entry(voucher_label(paid.vouchers, at), unused - voucher.value))
+  for at in 0..paid.vouchers.size {
+    outcome = receipt.outcome(at)
+    rows.push(entry(voucher_label(paid.vouchers, at), -outcome.paid))
     if shares.get(at) is some(own) {
       for share in own { rows.push(detail("for {labels[share.line]}", share.amount)) }
     }
 
-    if unused > 0 { rows.push(detail("unused", unused)) }
+    if outcome.unused > 0 { rows.push(detail("unused", outcome.unused)) }
+    if outcome.lost > 0 { rows.push(detail("lost", outcome.lost)) }
+    if outcome.handed_back > 0 { rows.push(detail("handed back", outcome.handed_back)) }
   }
 
   for at, card in receipt.cards { rows.push(entry("Card ({card.name})", -receipt.charges[at])) }

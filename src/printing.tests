@@ -1,6 +1,8 @@
+import random
 import ./basket { Basket, Card, Item }
 import ./printed { PrintedReceipt, Row }
 import ./samples { DrawnBasket, DrawnLine, DrawnVoucher, FewCents, dairy, grocery }
+import ./tender { Coin }
 
 test "both receipts show every payment" {
   sale = Basket {
@@ -105,7 +107,8 @@ fn check_against_basket(paper: PrintedReceipt, sale: Basket) {
     shown = paper.vouchers[at]
     expect shown.label == "Voucher {at + 1} ({voucher.name})"
     expect shown.spent.sum(row => row.amount) == shown.paid
-    expect shown.paid + shown.unused == voucher.value
+    expect shown.paid + shown.unused + shown.lost + shown.handed_back == voucher.value
+    expect if voucher.paper { shown.unused == 0 } else { shown.lost + shown.handed_back == 0 }
 
     eligible = sale.items.filter(item => {
       voucher.covers.has(item.category) and not voucher.excludes.has(item.name)
@@ -134,20 +137,32 @@ fn check_against_receipt(paper: PrintedReceipt, receipt: Receipt, sale: Basket) 
     == (receipt.cash.rounding, receipt.cash.change, receipt.cash.left_to_pay)
 }
 
-fn check_rows(drawn: DrawnBasket) {
-  sale = drawn.basket()
-  compared = Comparison.of(sale, drawn.coin())
+fn check_rows(sale: Basket, coin: Coin) {
+  compared = Comparison.of(sale, coin)
   (old_paper, new_paper) = printed.read_receipts(receipts("7", compared))
   check_against_basket(old_paper, sale)
   check_against_basket(new_paper, sale)
   check_against_receipt(old_paper, compared.old_receipt, sale)
   check_against_receipt(new_paper, compared.new_receipt, sale)
+
+  // Only the new register hands paper back, and just when it paid nothing.
+  expect old_paper.vouchers.all(shown => shown.handed_back == 0)
+  for shown in new_paper.vouchers {
+    expect if shown.paid == 0 { shown.lost == 0 } else { shown.handed_back == 0 }
+  }
 }
 
 test "each row names the right goods or payment, and the right amount" (drawn: DrawnBasket) {
-  check_rows(drawn)
+  check_rows(drawn.basket(), drawn.coin())
 }
 
 test "each row is right when vouchers only just cover the basket" {
-  for drawn in samples.close_baskets(300) { check_rows(drawn) }
+  for drawn in samples.close_baskets(300) { check_rows(drawn.basket(), drawn.coin()) }
+}
+
+test "each row is right when some vouchers are paper" {
+  var rng = random.new(4)
+  for drawn in samples.close_baskets(300) {
+    check_rows(samples.with_paper(drawn.basket(), edit rng), drawn.coin())
+  }
 }

@@ -1,12 +1,16 @@
 // How one basket was paid for.
-import ./allocation { Allocation, paid_in_all }
+import ./allocation { Allocation, paid_in_all, spent_from }
 import ./basket { Card }
 import ./money { Amount }
 import ./optimum { Optimum }
 import ./tender { Cash, CashPayment }
 
+// What the register does with a paper voucher that pays nothing.
+pub type IdlePaper = canceled | handed_back
+
 pub type Receipt {
   pub readonly allocation: Allocation,
+  pub readonly idle_paper: IdlePaper,
   pub readonly cards: List<Card>,
   pub readonly charges: List<Amount>,  // for each card
   pub readonly cash: CashPayment,
@@ -30,20 +34,55 @@ pub spec fn cost(receipt: Receipt) -> Int {
 }
 
 // Cards pay what the vouchers leave, and cash pays what the cards leave.
-pub fn Receipt.new(take allocation: Allocation, cards: [Card], cash: Cash) -> Receipt {
+pub fn Receipt.new(
+  take allocation: Allocation,
+  idle_paper: IdlePaper,
+  cards: [Card],
+  cash: Cash,
+) -> Receipt {
   claim result.allocation == old allocation and result.cards == cards
   claim result.cash.handed_over == cash.amount
 
   due = allocation.due()
   charges = tender.charge_cards(due, cards)
   payment = tender.pay_cash(due - charges.sum(), cash)
-  Receipt { allocation, cards, charges, cash: payment }
+  Receipt { allocation, idle_paper, cards, charges, cash: payment }
 }
 
 pub fn Receipt.total(self) -> Amount {
   claim result.units == @allocation.lines.sum(line => line.amount.units)
 
   @allocation.lines.sum(line => line.amount)
+}
+
+// What became of one voucher's value.
+pub data Outcome { paid: Amount, unused: Amount = 0, lost: Amount = 0, handed_back: Amount = 0 }
+
+pub fn Receipt.outcome(self, at: Size) -> Outcome {
+  require at < @allocation.vouchers.size
+
+  // Every cent is counted exactly once.
+  claim result.paid.units == spent_from(@allocation.shares, at)
+  claim result.paid.units + result.unused.units + result.lost.units + result.handed_back.units
+    == @allocation.vouchers[at].value.units
+
+  // A balance keeps all that it doesn't pay, and paper keeps nothing unless it's handed back whole.
+  claim if not @allocation.vouchers[at].paper { result.lost == 0 and result.handed_back == 0 }
+  claim if @allocation.vouchers[at].paper {
+    result.unused == 0
+      and if result.paid == 0 and @idle_paper is :handed_back {
+        result.lost == 0
+      } else {
+        result.handed_back == 0
+      }
+  }
+
+  voucher = @allocation.vouchers[at]
+  rest = @allocation.unused[at]
+  paid = voucher.value - rest
+  if not voucher.paper { return Outcome { paid, unused: rest } }
+  if paid == 0 and @idle_paper is :handed_back { return Outcome { paid, handed_back: rest } }
+  Outcome { paid, lost: rest }
 }
 
 // What's left to pay, the rounding and the change are the same in any order of scanning.
@@ -58,7 +97,8 @@ pub proof fn order_is_ignored(
   require is_permutation(a.allocation.vouchers, b.allocation.vouchers)
   require is_permutation(cards_a, cards_b)
 
-  claim Receipt(a.allocation, cards_a, cash).cash == Receipt(b.allocation, cards_b, cash).cash
+  claim Receipt(a.allocation, :handed_back, cards_a, cash).cash
+    == Receipt(b.allocation, :handed_back, cards_b, cash).cash
 
   optimum.order_is_ignored(a, b)
 }

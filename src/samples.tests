@@ -111,3 +111,9 @@ pub fn close_baskets(count: Size) -> List<DrawnBasket> {
   for _ in 0..count { baskets.push(close_basket(edit rng)) }
   baskets
 }
+
+// Puts about two in three of the first twelve vouchers on paper.
+pub fn with_paper(take sale: Basket, edit rng: random.Rng) -> Basket {
+  for at in 0..min(sale.vouchers.size, 12) { sale.vouchers[at].paper = rng.chance(0.65) }
+  sale
+}
