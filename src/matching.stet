@@ -71,3 +71,40 @@ pub fn allocate(lines: [Line], vouchers: [Voucher]) -> Optimum {
   Optimum.checked(allowed, stuck)
     else panic("the matching stopped before vouchers paid all that they can")
 }
+
+// With paper, a voucher may have to pay less than it did, so this network starts with nothing paid.
+// A cent is free where the old receipt had it, and costs 1 anywhere else.
+fn possible_payments(scanned: Allocation, is_offered: [Bool], nodes: Nodes) -> Network {
+  var network = Network(nodes.bill + 1)
+  for share in scanned.shares {
+    network.add(share.voucher, nodes.first_line + share.line, share.amount)
+  }
+
+  // No route has enough lines for its moves to outweigh a cent of a balance.
+  balance_cost = scanned.lines.size + 1
+  for payer, voucher in scanned.vouchers {
+    if not is_offered[payer] { continue }
+    network.add(nodes.wallet, payer, voucher.value, if voucher.paper { 0 } else { balance_cost })
+    for at, line in scanned.lines {
+      if not may_pay_for(voucher, line) { continue }
+      network.add(payer, nodes.first_line + at, line.amount, cost: 1)
+    }
+  }
+
+  for at, line in scanned.lines { network.add(nodes.first_line + at, nodes.bill, line.amount) }
+  network
+}
+
+// The vouchers that are offered pay all that they can. Paper pays as much of that as it can, and
+// then as little as possible moves from where the old routine put it.
+pub fn spend_paper_first(scanned: Allocation, is_offered: [Bool]) -> Allocation {
+  require is_offered.size == scanned.vouchers.size
+
+  claim result.lines == scanned.lines and result.vouchers == scanned.vouchers
+
+  nodes = Nodes(scanned.lines, scanned.vouchers)
+  var network = possible_payments(scanned, is_offered, nodes)
+  _ = network.fill(nodes.wallet, nodes.bill)
+  Allocation.checked(scanned.lines, scanned.vouchers, shares(network, nodes))
+    else panic("the matching broke a voucher's rules")
+}

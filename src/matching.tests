@@ -1,6 +1,8 @@
 import random
 import ./old_register
-import ./samples { DrawnLine, DrawnVoucher, Good, any_good, bread, dairy, grocery, milk, share }
+import ./samples {
+  DrawnLine, DrawnVoucher, Good, any_good, bread, dairy, grocery, milk, on_paper, share,
+}
 
 fn match_up(lines: [Line], vouchers: [Voucher]) -> Allocation {
   allocate(lines, vouchers).allocation
@@ -128,4 +130,32 @@ test "the matching agrees with the model when vouchers only just cover the baske
   }
 
   expect wins >= 300
+}
+
+fn paper_first(lines: [Line], vouchers: [Voucher], is_offered: [Bool]) -> List<Share> {
+  spend_paper_first(old_register.allocate(lines, vouchers), is_offered).shares
+}
+
+test "paper relieves a balance, unless it's held back" {
+  lines = [milk(3), bread(4)]
+  vouchers = [grocery(80), on_paper(dairy(2))]
+  expect paper_first(lines, vouchers, [true, true])
+    == [share(0, 0, 1), share(0, 1, 4), share(1, 0, 2)]
+  expect paper_first(lines, vouchers, [true, false]) == [share(0, 0, 3), share(0, 1, 4)]
+}
+
+test "what the held back paper paid for is taken over, and nothing else moves" {
+  vouchers = [on_paper(dairy(1)), grocery(3), grocery(9)]
+  expect paper_first([milk(1), bread(3), milk(2)], vouchers, [false, true, true])
+    == [share(1, 1, 3), share(2, 0, 1), share(2, 2, 2)]
+}
+
+test "a balance is spared even if every other voucher has to move" {
+  lines = List.filled_by(12, at => samples.line("Good", "{at}", 1))
+  var vouchers =
+    List.filled_by(11, at => on_paper(Voucher { ..dairy(1), covers: ["{at}", "{at + 1}"] }))
+  vouchers.push(Voucher { ..dairy(1), covers: ["11"] })
+  vouchers.push(on_paper(Voucher { ..dairy(1), covers: ["0"] }))
+  expect paper_first(lines, vouchers, vouchers.map(_ => true))
+    == List.filled_by(11, at => share(at, at + 1, 1)) + [share(12, 0, 1)]
 }
