@@ -5,7 +5,6 @@
 // one that reaches it can't be beaten. A ceiling also takes no account of order.
 import ./allocation { Allocation, is_allowed, is_eligible, may_pay_for, paid_in_all }
 import ./basket { Line, Share, Voucher }
-import ./money { Money }
 
 part proofs/optimum
 
@@ -26,23 +25,31 @@ spec fn ceiling(lines: [Line], vouchers: [Voucher], stuck: [Voucher]) -> Int {
     + lines.sum(line => amount_if_open(line, stuck))
 }
 
-pub type Optimum { pub readonly allocation: Allocation, stuck: List<Voucher> }
+// In cents.
+pub fn ceiling_for(lines: [Line], vouchers: [Voucher], stuck: [Voucher]) -> i128 {
+  claim result == ceiling(lines, vouchers, stuck)
+
+  var limit: i128 = 0
+  for voucher in vouchers {
+    if not stuck.has(voucher) { limit += voucher.value.units }
+  }
+
+  for line in lines {
+    if stuck.any(voucher => may_pay_for(voucher, line)) { limit += line.amount.units }
+  }
+
+  limit
+}
+
+pub type Optimum { pub readonly allocation: Allocation, pub readonly stuck: List<Voucher> }
   claim paid_in_all(@allocation.shares) == ceiling(@allocation.lines, @allocation.vouchers, @stuck)
 
 // Returns none unless the allocation reaches the ceiling that these stuck vouchers give.
 pub fn Optimum.checked(take allocation: Allocation, take stuck: List<Voucher>) -> Optimum? {
   claim if result is some(best) { best.allocation == old allocation }
 
-  var limit: Money = 0
-  for voucher in allocation.vouchers {
-    if not stuck.has(voucher) { limit += voucher.value }
-  }
-
-  for line in allocation.lines {
-    if stuck.any(voucher => may_pay_for(voucher, line)) { limit += line.amount }
-  }
-
-  if allocation.shares.sum(share => share.amount) != limit { return none }
+  limit = ceiling_for(allocation.lines, allocation.vouchers, stuck)
+  if allocation.shares.sum(share => share.amount.units) != limit { return none }
   Optimum { allocation, stuck }
 }
 
