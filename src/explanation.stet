@@ -46,8 +46,10 @@ fn voucher_reasons(scanned: Allocation, matched: Allocation) -> List<Text> {
     if faults.is_empty() { continue }
 
     label = voucher_label(scanned.vouchers, at)
-    moved = excess(new_amounts[at], old_amounts[at]).join(", ")
-    reasons.push("{label} {faults.join(", and ")}. It now spends {moved} instead.")
+    var reason = "{label} {faults.join(", and ")}."
+    moved = excess(new_amounts[at], old_amounts[at])
+    if not moved.is_empty() { reason.add(" It now spends {moved.join(", ")} instead.") }
+    reasons.push(reason)
   }
 
   reasons

@@ -1,6 +1,8 @@
 import random
 import ./basket { Basket, Item, Voucher }
+import ./matching
 import ./money { Money }
+import ./old_register
 import ./printed { PrintedReceipt, PrintedVoucher, Row, amount_for, read_amount }
 import ./printing
 import ./samples { DrawnBasket, Good, dairy, grocery }
@@ -287,4 +289,15 @@ test "whatever goods are called, different ones can be told apart, and are expla
 
     _ = check_explanation(sale, drawn.coin())
   }
+}
+
+test "a voucher that takes on nothing new isn't said to spend anything instead" {
+  lines = [samples.milk(3), samples.bread(4)]
+  vouchers = [grocery(80), samples.on_paper(dairy(3))]
+  scanned = old_register.allocate(lines, vouchers)
+  expect voucher_reasons(scanned, matching.spend_paper_first(scanned, [true, true])) == [
+    "Voucher 1 (Grocery) spent 3.00 on Milk, which other vouchers could pay.",
+    "Voucher 2 (Dairy) had 3.00 to spare once its goods were paid for."
+      + " It now spends 3.00 on Milk instead.",
+  ]
 }
