@@ -89,3 +89,9 @@ pub fn Allocation.due(self) -> Amount {
 
   @unpaid.sum()
 }
+
+pub fn Allocation.paid(self) -> Amount {
+  claim result.units == paid_in_all(@shares)
+
+  @shares.sum(share => share.amount)
+}

@@ -1,10 +1,10 @@
 // One basket, paid for by the old routine and by the new one.
 import ./allocation { Allocation, is_allowed, paid_in_all }
 import ./basket { Basket, Share, max_paper_vouchers }
-import ./matching
 import ./money { Amount, Money }
 import ./old_register { OldRegister, TotalTooLarge }
 import ./optimum { Optimum }
+import ./paper
 import ./pricing { are_lines_for }
 import ./receipt { Receipt, cost }
 import ./tender { Cash, CashPayment, Coin, are_charged_in_turn, is_taken_correctly }
@@ -104,7 +104,7 @@ pub fn Comparison.of(sale: Basket, coin: Coin) -> Comparison {
   lines = old_register.price(sale.items) catch _ { fail Refusal.total_too_large }
 
   scanned = old_register.allocate(lines, sale.vouchers)
-  matched = matching.allocate(lines, sale.vouchers)
+  matched = paper.allocate(scanned)
   proof optimum.nothing_pays_more(matched, scanned.shares)
   prove every shares: List<Share> {
     if is_allowed(lines, sale.vouchers, shares) {

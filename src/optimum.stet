@@ -49,7 +49,7 @@ pub fn Optimum.checked(take allocation: Allocation, take stuck: List<Voucher>) -
   claim if result is some(best) { best.allocation == old allocation }
 
   limit = ceiling_for(allocation.lines, allocation.vouchers, stuck)
-  if allocation.shares.sum(share => share.amount.units) != limit { return none }
+  if allocation.paid().units != limit { return none }
   Optimum { allocation, stuck }
 }
 
