@@ -1,8 +1,8 @@
-// Goes through a list of baskets, and finds those that the old routine overcharged.
+// Goes through a list of baskets, and finds those where the old routine overcharged or wasted.
 import ./basket { Basket, Voucher }
 import ./comparison { Comparison }
 import ./explanation
-import ./money { Money }
+import ./money { Amount, Money }
 import ./printing
 import ./spelling { NearMiss, has_near_miss }
 import ./tender { Coin }
@@ -39,6 +39,16 @@ fn check_ids(baskets: [Basket]) {
   }
 }
 
+// How many baskets had some of one kind of harm, and how much they had in all.
+type Tally { baskets: Int = 0, total: Money = 0 }
+
+// Returns false if the sum is too large.
+fn Tally.add(edit self, amount: Amount) -> Bool {
+  @total = @total.checked_add(amount) else return false
+  if amount > 0 { @baskets += 1 }
+  true
+}
+
 // Fails if any basket is refused, so that a summary never leaves one out.
 pub fn report(baskets: [Basket], coin: Coin, only_overcharged: Bool) -> Text {
   claim if succeeds { has_distinct_ids(baskets) }
@@ -49,7 +59,7 @@ pub fn report(baskets: [Basket], coin: Coin, only_overcharged: Bool) -> Text {
   // This comes first, since every other refusal names its basket by the id alone.
   check_ids(baskets)
 
-  var text = "", overcharged = 0, total: Money = 0
+  var text = "", overcharged = Tally {}, wasted = Tally {}
   for sale in baskets {
     if spelling.find_near_miss(sale) is some(miss) {
       fail RefusedBasket { id: sale.id, reason: near_miss_reason(miss, sale.vouchers) }
@@ -60,14 +70,31 @@ pub fn report(baskets: [Basket], coin: Coin, only_overcharged: Bool) -> Text {
     }
 
     overcharge = compared.overcharge()
-    total = total.checked_add(overcharge)
-      else fail RefusedBasket { id: sale.id, reason: "the sum of the overcharges is too large" }
-    if overcharge > 0 { overcharged += 1 } else if only_overcharged { continue }
+    if not overcharged.add(overcharge) {
+      fail RefusedBasket { id: sale.id, reason: "the sum of the overcharges is too large" }
+    }
+
+    waste = compared.waste()
+    if not (waste is some(amount) and wasted.add(amount)) {
+      fail RefusedBasket { id: sale.id, reason: "the sum of the wasted value is too large" }
+    }
+
+    if only_overcharged and overcharge == 0 and waste == 0 { continue }
 
     text.add("{printing.receipts(sale.id, compared)}\n{explanation.explain(compared)}\n")
   }
 
   checked = baskets.size.with_noun("basket", "baskets")
-  text.add("Overcharged: {overcharged.with_commas()} of {checked}, by {total} in all.\n")
+  text.add(
+    "Overcharged: {overcharged.baskets.with_commas()} of {checked}, "
+      + "by {overcharged.total} in all.\n"
+  )
+  if baskets.any(sale => sale.vouchers.any(voucher => voucher.paper)) {
+    text.add(
+      "Voucher value wasted: {wasted.baskets.with_commas()} of {checked}, "
+        + "{wasted.total} in all.\n"
+    )
+  }
+
   text
 }

@@ -1,7 +1,8 @@
+import random
 import ./basket { Item }
 import ./money { Amount }
 import ./printed
-import ./samples { dairy, grocery }
+import ./samples { dairy, grocery, on_paper }
 
 // The old routine loses the whole dairy voucher.
 fn unlucky(id: Str, price: Amount) -> Basket {
@@ -63,6 +64,58 @@ test "the summary, and the baskets that are shown, agree with the printed receip
   summary = "Overcharged: {count} of 300 baskets, by {total} in all.\n"
   expect report(baskets, 0.05, false) == whole + summary
   expect report(baskets, 0.05, true) == overcharged + summary
+}
+
+// The old routine cancels all of this paper, which has nothing to pay for.
+fn wasteful(id: Str, values: [Amount]) -> Basket {
+  Basket { id, items: [], vouchers: values.map(value => on_paper(dairy(value))) }
+}
+
+test "any paper adds the line on waste, even if its basket isn't shown" {
+  expect report([lucky("a"), wasteful("b", [0])], 0.05, true)
+    == "Overcharged: 0 of 2 baskets, by 0.00 in all.\n"
+      + "Voucher value wasted: 0 of 2 baskets, 0.00 in all.\n"
+}
+
+test "waste that adds up to too much is refused, in one basket or in several" {
+  most = Money.units(Int.max_value())
+  expect report([wasteful("a", [most])], 0.05, true).ends_with("1 of 1 basket, {most} in all.\n")
+
+  reason: Text = "the sum of the wasted value is too large"
+  expect (report([wasteful("a", [most, 0.01])], 0.05, true) catch e { e.reason }) == reason
+  expect report([wasteful("a", [most]), wasteful("b", [0.01])], 0.05, true) fails RefusedBasket {
+    id: "b",
+    ..,
+  }
+}
+
+test "huge losses that both receipts have aren't waste" {
+  most = Money.units(Int.max_value())
+  bakery = Voucher { name: "Bakery", value: most, covers: ["bakery"], paper: true }
+  sale = Basket { ..lucky("a"), vouchers: [on_paper(dairy(most)), bakery, on_paper(dairy(0.01))] }
+  expect report([sale], 0.05, true).ends_with("wasted: 1 of 1 basket, 0.01 in all.\n")
+}
+
+test "the waste, and the baskets that are shown for it, agree with the printed receipts" {
+  var rng = random.new(5), baskets = List<Basket>(), shown = ""
+  var overcharges = List<Money>(), wastes = List<Money>()
+  for at, drawn in samples.close_baskets(300) {
+    plain = Basket { ..drawn.basket(), id: "{at}", cash: Money.units(5 * drawn.coins) }
+    sale = samples.with_paper(plain, edit rng)
+    baskets.push(sale)
+
+    (section, _) = report([sale], 0.05, false).cut_text("Overcharged: ")
+    (before, after) = printed.read_receipts(section)
+    if before.cost() > after.cost() { overcharges.push(before.cost() - after.cost()) }
+    if before.used_up() > after.used_up() { wastes.push(before.used_up() - after.used_up()) }
+    if before.cost() > after.cost() or before.used_up() > after.used_up() { shown.add(section) }
+  }
+
+  expect 50 <= overcharges.size <= 250 and 50 <= wastes.size <= 250
+  expect report(baskets, 0.05, true)
+    == shown
+      + "Overcharged: {overcharges.size} of 300 baskets, by {overcharges.sum()} in all.\n"
+      + "Voucher value wasted: {wastes.size} of 300 baskets, {wastes.sum()} in all.\n"
 }
 
 // These all differ, though some are alike, equal as numbers or printed the same.

@@ -136,6 +136,13 @@ pub fn Comparison.overcharge(self) -> Amount {
   @voucher_shortfall() + (@old_receipt.cash.rounding - @new_receipt.cash.rounding)
 }
 
+// How much more the old receipt uses up, by paying or losing it. What its vouchers failed to pay is
+// in the overcharge, so it isn't counted again. Returns none if the waste is too large.
+pub fn Comparison.waste(self) -> Amount? {
+  extra = @old_receipt.lost() - @new_receipt.lost() - @voucher_shortfall().units
+  Money.units(try Int.of(max(extra, 0)))
+}
+
 // The same goods and payments, scanned in any order.
 spec fn is_rescan(a: Basket, b: Basket) -> Bool {
   is_permutation(a.items, b.items)

@@ -1,7 +1,7 @@
-// Says why the old routine demanded more.
+// Says why the old routine demanded more, and what it wasted.
 //
-// The matching starts from the old routine's choices and moves as little as it can. So every
-// difference between the two allocations is part of the reason.
+// The new receipt moves as little as it can from the old routine's choices. So every difference
+// between the two allocations is part of the reason.
 import ./allocation { Allocation }
 import ./comparison { Comparison }
 import ./money { Amount }
@@ -70,6 +70,11 @@ pub fn explain(compared: Comparison) -> Text {
 
   if overcharge != shortfall {
     text.add("  Its vouchers paid {shortfall} less, which cash rounding made {overcharge}.\n")
+  }
+
+  waste = compared.waste() else panic("a report refuses a waste that's too large")
+  if waste > 0 {
+    text.add("The old routine wasted {waste} of voucher value.\n")
   }
 
   text

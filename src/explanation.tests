@@ -86,13 +86,13 @@ fn read_reason(sentence: Str) -> Reason {
   Reason {
     misspent: between(sentence, " spent ", ", which other").map(text => read_rows(text)) else [],
     spare: between(sentence, " had ", " to spare").map(text => read_amount(text)) else 0,
-    moved: read_rows(between(sentence, "It now spends ", " instead.") else panic("it says where")),
+    moved: between(sentence, "It now spends ", " instead.").map(text => read_rows(text)) else [],
   }
 }
 
 // Making the changes that the reason names turns the voucher's old rows into its new ones.
 fn check_changes(reason: Reason, before: PrintedVoucher, after: PrintedVoucher) {
-  expect reason.spare == before.unused - after.unused
+  expect reason.spare == max(after.paid - before.paid, 0)
   expect (reason.misspent + reason.moved).all(row => row.amount > 0)
   for row in before.spent + after.spent + reason.misspent + reason.moved {
     kept = amount_for(before.spent, row.label) - amount_for(reason.misspent, row.label)
@@ -134,24 +134,35 @@ fn check_explanation(sale: Basket, coin: Coin) -> List<Text> {
   extra = old_paper.cost() - new_paper.cost()
   demanded = if extra == 0 { "nothing" } else { extra.text() }
   var expected: List<Text> = ["The old routine demanded {demanded} more."]
+  has_paper = sale.vouchers.any(voucher => voucher.paper)
   var spare: Money = 0
   for at, before in old_paper.vouchers {
     sentence = lines.first_where(line => line.starts_with("  {before.label} "))
     reason = sentence.map(text => read_reason(text)) else Reason {}
     check_changes(reason, before, new_paper.vouchers[at])
     check_wording(reason, sale.vouchers[at], sale.items, old_paper, new_paper)
-    spare += reason.spare
+
+    // Only paper can leave a voucher paying less than it did.
+    relieved = max(before.paid - new_paper.vouchers[at].paid, 0)
+    expect has_paper or relieved == 0
+    spare += reason.spare - relieved
     if sentence is some(text) { expected.push(text) }
   }
 
-  // What the vouchers had to spare is the whole overcharge, apart from cash rounding.
+  // What the vouchers had to spare, less what others were relieved of, is the whole overcharge,
+  // apart from cash rounding.
   expect spare + old_paper.rounding - new_paper.rounding == extra
   if spare != extra {
     expected.push("  Its vouchers paid {spare} less, which cash rounding made {extra}.")
   }
 
+  waste = old_paper.used_up() - new_paper.used_up()
+  if waste > 0 {
+    expected.push("The old routine wasted {waste} of voucher value.")
+  }
+
   expect lines == expected
-  if spare == 0 { expect lines.size == 1 }
+  if spare == 0 and not has_paper { expect lines.size == 1 }
   lines
 }
 
@@ -166,6 +177,17 @@ test "explanations agree with the receipts when vouchers only just cover the bas
   // Each kind of sentence was tried.
   for words in ["could pay. ", ") had ", ", and had ", "which cash rounding made"] {
     expect lines.count(line => line.contains(words)) >= 10
+  }
+}
+
+test "explanations agree with the receipts when some vouchers are paper" {
+  var rng = random.new(6)
+  lines = samples.close_baskets(1000).flat_map(drawn => {
+    check_explanation(samples.with_paper(drawn.basket(), edit rng), drawn.coin())
+  })
+
+  for ending in ["could pay.", "instead.", "of voucher value."] {
+    expect lines.count(line => line.ends_with(ending)) >= 10
   }
 }
 

@@ -13,7 +13,7 @@ import ./tender { Coin }
 data Options {
   file: cli.File?,    // a JSON list of baskets, or else standard input
   coin: Coin = 0.05,  // the smallest coin, which cash is rounded to
-  overcharged: Bool,  // show only the baskets where the old routine demanded more
+  overcharged: Bool,  // show only the baskets where the old routine demanded more, or wasted value
 }
 
 Options is cli.Cli { file as "FILE", coin as "--coin AMOUNT" }

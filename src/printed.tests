@@ -41,6 +41,10 @@ pub fn PrintedReceipt.cost(self) -> Money {
   @cards.sum(row => row.amount) + @cash - @change + @left_to_pay
 }
 
+pub fn PrintedReceipt.used_up(self) -> Money {
+  @vouchers.sum(voucher => voucher.paid + voucher.lost)
+}
+
 fn PrintedReceipt.add(edit self, line: Str) {
   (padded, some(last)) = line.cut_last(' ') else panic("a row ends with an amount")
   label = padded.trim()

@@ -85,6 +85,13 @@ pub fn Receipt.outcome(self, at: Size) -> Outcome {
   Outcome { paid, lost: rest }
 }
 
+// In cents, as twelve vouchers can lose more than the largest Amount.
+pub fn Receipt.lost(self) -> i128 {
+  var lost: i128 = 0
+  for at in 0..@allocation.vouchers.size { lost += @outcome(at).lost.units }
+  lost
+}
+
 // What's left to pay, the rounding and the change are the same in any order of scanning.
 pub proof fn order_is_ignored(
   a: Optimum,
