@@ -8,7 +8,7 @@ import ./basket { Line, Share, Voucher }
 
 part proofs/optimum
 
-spec fn value_unless_stuck(voucher: Voucher, stuck: [Voucher]) -> Int {
+pub spec fn value_unless_stuck(voucher: Voucher, stuck: [Voucher]) -> Int {
   if stuck.has(voucher) { 0 } else { voucher.value.units }
 }
 
@@ -20,9 +20,27 @@ spec fn amount_if_open(line: Line, stuck: [Voucher]) -> Int {
   if is_open_to(line, stuck) { line.amount.units } else { 0 }
 }
 
-spec fn ceiling(lines: [Line], vouchers: [Voucher], stuck: [Voucher]) -> Int {
+pub spec fn ceiling(lines: [Line], vouchers: [Voucher], stuck: [Voucher]) -> Int {
   vouchers.sum(voucher => value_unless_stuck(voucher, stuck))
     + lines.sum(line => amount_if_open(line, stuck))
+}
+
+// The lowest of the ceilings. Either the last voucher counts at its value, or it's stuck, and the
+// others can add only what they pay for the rest of the goods.
+pub spec fn lowest_ceiling(lines: [Line], vouchers: [Voucher]) -> Int {
+  decreases vouchers.size
+
+  last = vouchers.last() else return 0
+  others = vouchers[..vouchers.size - 1]
+  min(
+    last.value.units + lowest_ceiling(lines, others),
+    goods_for(last, lines)
+      + lowest_ceiling(lines.filter(line => not is_eligible(last, line)), others),
+  )
+}
+
+pub spec fn goods_for(voucher: Voucher, lines: [Line]) -> Int {
+  lines.sum(line => if is_eligible(voucher, line) { line.amount.units } else { 0 })
 }
 
 // In cents.

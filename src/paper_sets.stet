@@ -5,24 +5,46 @@
 import ./allocation { may_pay_for }
 import ./basket { Line, Voucher }
 import ./money { Amount }
-import ./optimum
+import ./optimum { ceiling, lowest_ceiling, value_unless_stuck }
 
-// Each of the values is for one paper voucher. Twelve of them may add up to more than an Amount.
-fn totals(start: i128, values: [Amount]) -> List<i128> {
-  last = values.last() else return [start]
-  before = totals(start, values[..values.size - 1])
-  List.filled_by(
-    2 * before.size,
-    set => before[set / 2] + if set % 2 == 1 { last.units } else { 0 },
-  )
+pub spec fn members(papers: [Voucher], set: Int) -> [Voucher] {
+  decreases papers.size
+
+  last = papers.last() else return []
+  before = members(papers[..papers.size - 1], set / 2)
+  if set % 2 == 1 { before + [last] } else { before }
+}
+
+pub spec fn worth(vouchers: [Voucher]) -> Int { vouchers.sum(voucher => voucher.value.units) }
+
+// Adds up the cents that each set's vouchers are worth, leaving out those that are stuck. Twelve of
+// them may come to more than an Amount.
+fn totals(papers: [Voucher], stuck: [Voucher]) -> List<i128> {
+  claim result.size == pow2(papers.size)
+  claim every set, total in result {
+    total == members(papers, set).sum(voucher => value_unless_stuck(voucher, stuck))
+  }
+
+  last = papers.last() else return [0]
+  value = if stuck.has(last) { 0 } else { last.value.units }
+  before = totals(papers[..papers.size - 1], stuck)
+  List.filled_by(2 * before.size, set => before[set / 2] + if set % 2 == 1 { value } else { 0 })
 }
 
 // In cents.
-pub fn values(papers: [Voucher]) -> List<i128> { totals(0, papers.map(voucher => voucher.value)) }
+pub fn values(papers: [Voucher]) -> List<i128> {
+  claim result.size == pow2(papers.size)
+  claim every set, value in result { value == worth(members(papers, set)) }
+
+  totals(papers, [])
+}
 
 // The most cents that each set can pay by itself. Either its last voucher is spent in full, or all
 // of that voucher's goods are paid for, and the others can add only what they pay for the rest.
 pub fn most_paid(lines: [Line], papers: [Voucher]) -> List<i128> {
+  claim result.size == pow2(papers.size)
+  claim every set, cents in result { cents == lowest_ceiling(lines, members(papers, set)) }
+
   last = papers.last() else return [0]
   others = papers[..papers.size - 1]
   its_goods = lines.sum(line => if may_pay_for(last, line) { i128(line.amount.units) } else { 0 })
@@ -41,8 +63,11 @@ pub fn ceilings(
   papers: [Voucher],
   stuck: [Voucher],
 ) -> List<i128> {
-  totals(
-    optimum.ceiling_for(lines, balances, stuck),
-    papers.map(voucher => if stuck.has(voucher) { 0 } else { voucher.value }),
-  )
+  claim result.size == pow2(papers.size)
+  claim every set, limit in result {
+    limit == ceiling(lines, balances + members(papers, set), stuck)
+  }
+
+  without_paper = optimum.ceiling_for(lines, balances, stuck)
+  totals(papers, stuck).map(total => without_paper + total)
 }

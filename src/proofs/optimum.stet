@@ -59,3 +59,57 @@ proof fn stays_under_ceiling(
         + toward_open(share, lines, stuck, lines.size)
   }
 }
+
+pub proof fn no_ceiling_is_lower(lines: [Line], vouchers: [Voucher], stuck: [Voucher]) {
+  decreases vouchers.size
+  claim lowest_ceiling(lines, vouchers) <= ceiling(lines, vouchers, stuck)
+
+  if vouchers.last() is some(last) {
+    others = vouchers[..vouchers.size - 1]
+    no_ceiling_is_lower(lines, others, stuck)
+    no_ceiling_is_lower(lines.filter(line => not is_eligible(last, line)), others, stuck)
+    filter_sum(lines, line => not is_eligible(last, line), line => amount_if_open(line, stuck))
+  }
+}
+
+// The stuck vouchers that give the lowest ceiling.
+pub spec fn tightest(lines: [Line], vouchers: [Voucher]) -> [Voucher] {
+  decreases vouchers.size
+
+  last = vouchers.last() else return []
+  others = vouchers[..vouchers.size - 1]
+  if lowest_ceiling(lines, vouchers) == last.value.units + lowest_ceiling(lines, others) {
+    tightest(lines, others)
+  } else {
+    tightest(lines.filter(line => not is_eligible(last, line)), others) + [last]
+  }
+}
+
+pub proof fn lowest_is_a_ceiling(lines: [Line], vouchers: [Voucher]) {
+  decreases vouchers.size
+  claim ceiling(lines, vouchers, tightest(lines, vouchers)) <= lowest_ceiling(lines, vouchers)
+
+  if vouchers.last() is some(last) {
+    others = vouchers[..vouchers.size - 1]
+    rest = lines.filter(line => not is_eligible(last, line))
+    lowest_is_a_ceiling(lines, others)
+    lowest_is_a_ceiling(rest, others)
+    stick_last(lines, others, last, tightest(rest, others))
+  }
+}
+
+proof fn stick_last(lines: [Line], others: [Voucher], last: Voucher, stuck: [Voucher]) {
+  claim ceiling(lines, others + [last], stuck + [last])
+    <= goods_for(last, lines)
+      + ceiling(lines.filter(line => not is_eligible(last, line)), others, stuck)
+
+  filter_sum(lines, line => not is_eligible(last, line), line => amount_if_open(line, stuck))
+  sum_le(
+    others,
+    voucher => value_unless_stuck(voucher, stuck + [last]),
+    voucher => value_unless_stuck(voucher, stuck),
+  )
+  prove every line in lines {
+    is_open_to(line, stuck + [last]) == (is_eligible(last, line) or is_open_to(line, stuck))
+  }
+}
