@@ -13,6 +13,26 @@ pub spec fn paid_toward(shares: [Share], line: Int) -> Int {
 
 pub spec fn paid_in_all(shares: [Share]) -> Int { shares.sum(share => share.amount.units) }
 
+pub spec fn paid_by_paper(vouchers: [Voucher], shares: [Share]) -> Int {
+  range_list(0, vouchers.size)
+    .sum(at => if vouchers[at].paper { spent_from(shares, at) } else { 0 })
+}
+
+// What's lost if every paper voucher is canceled.
+pub spec fn unspent_paper(vouchers: [Voucher], shares: [Share]) -> Int {
+  range_list(0, vouchers.size).sum(at => {
+    if vouchers[at].paper { vouchers[at].value.units - spent_from(shares, at) } else { 0 }
+  })
+}
+
+// What's lost if the paper vouchers that pay nothing are handed back.
+pub spec fn lost_when_taken(vouchers: [Voucher], shares: [Share]) -> Int {
+  range_list(0, vouchers.size).sum(at => {
+    spent = spent_from(shares, at)
+    if vouchers[at].paper and spent > 0 { vouchers[at].value.units - spent } else { 0 }
+  })
+}
+
 pub spec fn is_eligible(voucher: Voucher, line: Line) -> Bool {
   (any category in voucher.covers { category == line.category })
     and (every name in voucher.excludes { name != line.name })

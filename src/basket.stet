@@ -31,6 +31,14 @@ pub data Voucher {
 
 pub const max_paper_vouchers = 12  // in one basket
 
+pub spec fn papers_in(vouchers: [Voucher]) -> [Voucher] {
+  vouchers.filter(voucher => voucher.paper)
+}
+
+pub spec fn balances_in(vouchers: [Voucher]) -> [Voucher] {
+  vouchers.filter(voucher => not voucher.paper)
+}
+
 // What one voucher pays toward one line. Each is named by its position in the basket.
 pub data Share { voucher: Size, line: Size, amount: Amount }
 

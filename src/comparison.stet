@@ -1,13 +1,14 @@
 // One basket, paid for by the old routine and by the new one.
-import ./allocation { Allocation, is_allowed, paid_in_all }
+import ./allocation { Allocation, is_allowed, lost_when_taken, paid_by_paper, paid_in_all }
 import ./basket { Basket, Share, max_paper_vouchers }
 import ./money { Amount, Money }
 import ./old_register { OldRegister, TotalTooLarge }
-import ./optimum { Optimum }
+import ./optimum
 import ./paper
 import ./pricing { are_lines_for }
-import ./receipt { Receipt, cost }
+import ./receipt { Receipt, cost, loss }
 import ./tender { Cash, CashPayment, Coin, are_charged_in_turn, is_taken_correctly }
+import ./thrift { Thrift }
 
 pub table Refusal | message: Str {
   total_too_large | "the total is too large"
@@ -18,12 +19,13 @@ pub table Refusal | message: Str {
 pub type Comparison {
   pub readonly old_receipt: Receipt,
   pub readonly new_receipt: Receipt,
-  evidence: ProofOnly<Optimum>,  // that the new receipt's vouchers pay all that they can
+  evidence: ProofOnly<Thrift>,  // that the new receipt's vouchers pay the most and lose the least
 }
-  claim @evidence.allocation == @new_receipt.allocation
+  claim @evidence.best.allocation == @new_receipt.allocation
   claim @new_receipt.allocation.lines == @old_receipt.allocation.lines
   claim @old_receipt.idle_paper is :canceled and @new_receipt.idle_paper is :handed_back
   claim cost(@new_receipt) <= cost(@old_receipt)
+  claim loss(@new_receipt) <= loss(@old_receipt)
 
 spec fn is_paid_with(receipt: Receipt, sale: Basket, coin: Coin) -> Bool {
   are_lines_for(receipt.allocation.lines, sale.items)
@@ -68,6 +70,20 @@ spec fn is_unbeatable(paid: Allocation) -> Bool {
   }
 }
 
+// No other way of paying as much loses less, or loses the same and takes less from the balances.
+spec fn is_thriftiest(receipt: Receipt) -> Bool {
+  paid = receipt.allocation
+  every shares: List<Share> {
+    if is_allowed(paid.lines, paid.vouchers, shares)
+        and paid_in_all(shares) == paid_in_all(paid.shares) {
+      lost = lost_when_taken(paid.vouchers, shares)
+      loss(receipt) < lost
+        or (loss(receipt) == lost
+          and paid_by_paper(paid.vouchers, shares) <= paid_by_paper(paid.vouchers, paid.shares))
+    }
+  }
+}
+
 pub fn Comparison.of(sale: Basket, coin: Coin) -> Comparison {
   // There are only three reasons to refuse a basket.
   claim (fails Refusal.uneven_cash) == (sale.cash.units % coin.units != 0)
@@ -94,6 +110,7 @@ pub fn Comparison.of(sale: Basket, coin: Coin) -> Comparison {
   }
 
   claim if succeeds { is_unbeatable(result.new_receipt.allocation) }
+  claim if succeeds { is_thriftiest(result.new_receipt) }
 
   if sale.cash.units % coin.units != 0 { fail Refusal.uneven_cash }
   if sale.vouchers.count(voucher => voucher.paper) > max_paper_vouchers {
@@ -104,7 +121,8 @@ pub fn Comparison.of(sale: Basket, coin: Coin) -> Comparison {
   lines = old_register.price(sale.items) catch _ { fail Refusal.total_too_large }
 
   scanned = old_register.allocate(lines, sale.vouchers)
-  matched = paper.allocate(scanned)
+  chosen = paper.allocate(scanned)
+  matched = chosen.best
   proof optimum.nothing_pays_more(matched, scanned.shares)
   prove every shares: List<Share> {
     if is_allowed(lines, sale.vouchers, shares) {
@@ -114,8 +132,20 @@ pub fn Comparison.of(sale: Basket, coin: Coin) -> Comparison {
     optimum.nothing_pays_more(matched, shares)
   }
 
+  proof thrift.canceling_loses_no_less(chosen, scanned.shares)
+  spec best = matched.allocation.shares
+  prove every shares: List<Share> {
+    if is_allowed(lines, sale.vouchers, shares) and paid_in_all(shares) == paid_in_all(best) {
+      lost_when_taken(sale.vouchers, best) < lost_when_taken(sale.vouchers, shares)
+        or (lost_when_taken(sale.vouchers, best) == lost_when_taken(sale.vouchers, shares)
+          and paid_by_paper(sale.vouchers, shares) <= paid_by_paper(sale.vouchers, best))
+    }
+  } by {
+    thrift.nothing_loses_less(chosen, shares)
+  }
+
   Comparison {
-    evidence: proof_only(matched),
+    evidence: proof_only(chosen),
     old_receipt: Receipt(scanned, :canceled, sale.cards, cash),
     new_receipt: Receipt(matched.allocation, :handed_back, sale.cards, cash),
   }
@@ -136,9 +166,23 @@ pub fn Comparison.overcharge(self) -> Amount {
   @voucher_shortfall() + (@old_receipt.cash.rounding - @new_receipt.cash.rounding)
 }
 
+spec fn used_up(receipt: Receipt) -> Int { paid_in_all(receipt.allocation.shares) + loss(receipt) }
+
 // How much more the old receipt uses up, by paying or losing it. What its vouchers failed to pay is
 // in the overcharge, so it isn't counted again. Returns none if the waste is too large.
 pub fn Comparison.waste(self) -> Amount? {
+  spec excess = used_up(@old_receipt) - used_up(@new_receipt)
+  claim (result is none) == (excess > Int.max_value())
+  claim if result is some(waste) { waste.units == max(excess, 0) }
+
+  // No cent that paper lost is made good twice: as waste, and as what the vouchers failed to pay.
+  claim if result is some(waste) and waste > 0 {
+    waste.units
+        + paid_in_all(@new_receipt.allocation.shares)
+        - paid_in_all(@old_receipt.allocation.shares)
+      <= loss(@old_receipt)
+  }
+
   extra = @old_receipt.lost() - @new_receipt.lost() - @voucher_shortfall().units
   Money.units(try Int.of(max(extra, 0)))
 }
@@ -164,7 +208,7 @@ pub fn order_is_ignored(a: Basket, b: Basket, coin: Coin) -> ProofOnly<Bool> {
 
   // The goods cost the same and vouchers pay the same, so cards do too, and cash is owed the same.
   proof pricing.order_is_ignored(a.items, one.allocation.lines, b.items, other.allocation.lines)
-  proof optimum.order_is_ignored(first.evidence, second.evidence)
+  proof optimum.order_is_ignored(first.evidence.best, second.evidence.best)
   prove one.allocation.lines.sum(line => line.amount.units)
     == other.allocation.lines.sum(line => line.amount.units)
   prove one.charges.sum(charge => charge.units) == other.charges.sum(charge => charge.units)

@@ -16,7 +16,7 @@ spec fn is_open_to(line: Line, stuck: [Voucher]) -> Bool {
   any voucher in stuck { is_eligible(voucher, line) }
 }
 
-spec fn amount_if_open(line: Line, stuck: [Voucher]) -> Int {
+pub spec fn amount_if_open(line: Line, stuck: [Voucher]) -> Int {
   if is_open_to(line, stuck) { line.amount.units } else { 0 }
 }
 

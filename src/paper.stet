@@ -7,14 +7,8 @@ import ./allocation { Allocation }
 import ./basket { Line, Voucher, max_paper_vouchers }
 import ./matching
 import ./optimum { Optimum }
-import ./paper_sets
-
-// The lowest is best: it loses the least, then pays the most, and then has the first scanned.
-fn ranks(lines: [Line], papers: [Voucher]) -> List<(i128, i128, Int)> {
-  values = paper_sets.values(papers)
-  paid = paper_sets.most_paid(lines, papers)
-  List.filled_by(values.size, set => (values[set] - paid[set], -paid[set], -set))
-}
+import ./paper_sets { PaperSets }
+import ./thrift { Thrift }
 
 // For each voucher, whether it's a balance or in the set.
 fn offered(vouchers: [Voucher], set: Size) -> List<Bool> {
@@ -37,42 +31,41 @@ fn match_set(lines: [Line], vouchers: [Voucher], set: Size) -> Optimum {
   matching.allocate(lines, usable)
 }
 
-// The best of the sets that, with the balances, pay as many cents as all of the vouchers can.
-fn best_set(lines: [Line], vouchers: [Voucher], most: Int) -> Size {
-  papers = vouchers.filter(voucher => voucher.paper)
-  balances = vouchers.filter(voucher => not voucher.paper)
-  rank = ranks(lines, papers)
-  sets: List<Size> = List.filled_by(rank.size, set => set)
+// The best of the sets that pay the target. In a tie, the highest has the first scanned voucher.
+fn best_set(edit sets: PaperSets) -> Size {
+  claim sets.lines == old sets.lines and sets.vouchers == old sets.vouchers
+  claim sets.target == old sets.target
 
-  var best = sets.size - 1, is_short = sets.map(_ => false)
-  for set in sets.sorted_by(set => (-Int(u64(set).count_ones()), rank[set])) {
-    if is_short[set] or rank[set] >= rank[best] { continue }
-    trial = match_set(lines, vouchers, set)
-    if trial.allocation.paid().units == most {
-      best = set
-      continue
-    }
-
-    for other, ceiling in paper_sets.ceilings(lines, balances, papers, trial.stuck) {
-      if ceiling < most { is_short[other] = true }
-    }
+  all_sets: List<Size> = List.filled_by(sets.is_short.size, set => set)
+  ranks = all_sets.map(set => (sets.rank(set), -set))
+  var best = all_sets.size - 1
+  for set in all_sets.sorted_by(set => (-Int(u64(set).count_ones()), ranks[set])) {
+    if sets.is_short[set] or ranks[set] >= ranks[best] { continue }
+    trial = match_set(sets.lines, sets.vouchers, set)
+    if trial.allocation.paid() == sets.target { best = set } else { sets.rule_out(trial.stuck) }
   }
 
   best
 }
 
-// The new receipt's shares, for the goods and vouchers that the old routine had.
-pub fn allocate(scanned: Allocation) -> Optimum {
+// The new receipt's shares, for the goods and vouchers that the old routine had. The search isn't
+// proved, so its answer is checked on every call.
+pub fn allocate(scanned: Allocation) -> Thrift {
   require scanned.vouchers.count(voucher => voucher.paper) <= max_paper_vouchers
 
-  claim result.allocation.lines == scanned.lines and result.allocation.vouchers == scanned.vouchers
+  claim result.best.allocation.lines == scanned.lines
+  claim result.best.allocation.vouchers == scanned.vouchers
 
-  matched = matching.allocate(scanned.lines, scanned.vouchers)
-  if not scanned.vouchers.any(voucher => voucher.paper) { return matched }
+  var best = matching.allocate(scanned.lines, scanned.vouchers)
+  var sets = PaperSets(scanned.lines, scanned.vouchers, best.allocation.paid())
+  if scanned.vouchers.any(voucher => voucher.paper) {
+    chosen = matching.spend_paper_first(scanned, offered(scanned.vouchers, best_set(edit sets)))
+    proof optimum.nothing_pays_more(best, chosen.shares)
+    spec before = best
+    best = Optimum.checked(chosen, best.stuck)
+      else panic("paper was handed back that could have paid more")
+    proof optimum.nothing_pays_more(best, before.allocation.shares)
+  }
 
-  set = best_set(scanned.lines, scanned.vouchers, matched.allocation.paid().units)
-  Optimum.checked(
-    matching.spend_paper_first(scanned, offered(scanned.vouchers, set)),
-    matched.stuck,
-  ) else panic("paper was handed back that could have paid more")
+  Thrift.checked(best, sets) else panic("other paper would have lost less, or paid more")
 }

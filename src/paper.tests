@@ -4,7 +4,7 @@ import ./old_register
 import ./samples { DrawnLine, DrawnVoucher, any_good, bread, dairy, grocery, milk, on_paper }
 
 fn chosen(lines: [Line], vouchers: [Voucher]) -> Allocation {
-  allocate(old_register.allocate(lines, vouchers)).allocation
+  allocate(old_register.allocate(lines, vouchers)).best.allocation
 }
 
 // What each voucher pays.

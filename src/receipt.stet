@@ -1,5 +1,5 @@
 // How one basket was paid for.
-import ./allocation { Allocation, paid_in_all, spent_from }
+import ./allocation { Allocation, lost_when_taken, paid_in_all, spent_from, unspent_paper }
 import ./basket { Card }
 import ./money { Amount }
 import ./optimum { Optimum }
@@ -85,10 +85,29 @@ pub fn Receipt.outcome(self, at: Size) -> Outcome {
   Outcome { paid, lost: rest }
 }
 
+// The cents in its `lost` rows.
+pub spec fn loss(receipt: Receipt) -> Int {
+  paid = receipt.allocation
+  match receipt.idle_paper {
+    :canceled => unspent_paper(paid.vouchers, paid.shares)
+    :handed_back => lost_when_taken(paid.vouchers, paid.shares)
+  }
+}
+
 // In cents, as twelve vouchers can lose more than the largest Amount.
 pub fn Receipt.lost(self) -> i128 {
+  claim result == loss(self)
+
   var lost: i128 = 0
-  for at in 0..@allocation.vouchers.size { lost += @outcome(at).lost.units }
+  for at in 0..@allocation.vouchers.size {
+    invariant lost == match @idle_paper {
+      :canceled => unspent_paper(@allocation.vouchers[..at], @allocation.shares)
+      :handed_back => lost_when_taken(@allocation.vouchers[..at], @allocation.shares)
+    }
+
+    lost += @outcome(at).lost.units
+  }
+
   lost
 }
 

@@ -113,3 +113,43 @@ proof fn stick_last(lines: [Line], others: [Voucher], last: Voucher, stuck: [Vou
     is_open_to(line, stuck + [last]) == (is_eligible(last, line) or is_open_to(line, stuck))
   }
 }
+
+pub proof fn lowest_ignores_order(
+  lines_a: [Line],
+  vouchers_a: [Voucher],
+  lines_b: [Line],
+  vouchers_b: [Voucher],
+) {
+  require is_permutation(lines_a, lines_b) and is_permutation(vouchers_a, vouchers_b)
+
+  claim lowest_ceiling(lines_a, vouchers_a) == lowest_ceiling(lines_b, vouchers_b)
+
+  lowest_is_a_ceiling(lines_a, vouchers_a)
+  lowest_is_a_ceiling(lines_b, vouchers_b)
+  no_ceiling_is_lower(lines_a, vouchers_a, tightest(lines_b, vouchers_b))
+  no_ceiling_is_lower(lines_b, vouchers_b, tightest(lines_a, vouchers_a))
+}
+
+// What a share pays if its voucher is one of the first `count` and is stuck.
+pub spec fn from_stuck(share: Share, vouchers: [Voucher], stuck: [Voucher], count: Int) -> Int {
+  voucher = vouchers.get(share.voucher) else return 0
+  if share.voucher < count and stuck.has(voucher) { share.amount.units } else { 0 }
+}
+
+pub proof fn stuck_vouchers_are_bounded(
+  lines: [Line],
+  vouchers: [Voucher],
+  shares: [Share],
+  stuck: [Voucher],
+) {
+  require is_allowed(lines, vouchers, shares)
+
+  claim shares.sum(share => from_stuck(share, vouchers, stuck, vouchers.size))
+    <= lines.sum(line => amount_if_open(line, stuck))
+
+  open_lines_are_bounded(lines, shares, stuck, lines.size)
+  prove every share in shares {
+    from_stuck(share, vouchers, stuck, vouchers.size)
+      <= toward_open(share, lines, stuck, lines.size)
+  }
+}

@@ -1,0 +1,36 @@
+import ./matching
+import ./money { Amount }
+import ./samples { dairy, milk, on_paper, share }
+
+fn slip(value: Amount) -> Voucher { on_paper(dairy(value)) }
+
+// Whether these shares of 6.00 of milk pass, after ruling out the sets that each of `stuck` does.
+fn passes(vouchers: [Voucher], shares: [Share], stuck: [List<Voucher>]) -> Bool {
+  lines = [milk(6)]
+  allowed = Allocation.checked(lines, vouchers, shares) else panic("it keeps the rules")
+  best = Optimum.checked(allowed, matching.allocate(lines, vouchers).stuck)
+    else panic("it pays the most")
+  var sets = PaperSets(lines, vouchers, 6)
+  for few in stuck { sets.rule_out(few) }
+  Thrift.checked(best, sets) is not none
+}
+
+test "no evidence passes if other paper would lose less" {
+  vouchers = [slip(5), slip(3), slip(3)]
+  expect not passes(
+    vouchers,
+    [share(0, 0, 5), share(1, 0, 1)],
+    [[], [slip(5)], [slip(3)], vouchers],
+  )
+}
+
+test "no evidence passes if paper could spare a balance at no loss" {
+  vouchers = [dairy(9), slip(3)]
+  expect not passes(vouchers, [share(0, 0, 6)], [[], [dairy(9)], [slip(3)], vouchers])
+  expect passes(vouchers, [share(0, 0, 3), share(1, 0, 3)], [])
+}
+
+test "a loss passes, but only once the sets that would avoid it are ruled out" {
+  expect passes([slip(10)], [share(0, 0, 6)], [[]])
+  expect not passes([slip(10)], [share(0, 0, 6)], [])
+}
