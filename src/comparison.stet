@@ -195,8 +195,13 @@ spec fn is_rescan(a: Basket, b: Basket) -> Bool {
     and a.cash == b.cash
 }
 
-// The new receipt's cost, rounding, change and what's left to pay are the same in any order of
-// scanning. Nothing runs this. It would be a lemma, if a lemma could call the C module.
+spec fn paid_by_balances(paid: Allocation) -> Int {
+  paid_in_all(paid.shares) - paid_by_paper(paid.vouchers, paid.shares)
+}
+
+// The new receipt's cost, rounding, change, what's left to pay, what's lost and what the balances
+// pay are the same in any order of scanning. Nothing runs this. It would be a lemma, if a lemma
+// could call the C module.
 pub fn order_is_ignored(a: Basket, b: Basket, coin: Coin) -> ProofOnly<Bool> {
   proved require is_rescan(a, b)
   claim if succeeds { result }
@@ -213,5 +218,11 @@ pub fn order_is_ignored(a: Basket, b: Basket, coin: Coin) -> ProofOnly<Bool> {
     == other.allocation.lines.sum(line => line.amount.units)
   prove one.charges.sum(charge => charge.units) == other.charges.sum(charge => charge.units)
   prove one.cash == other.cash
-  proof_only(one.cash == other.cash and cost(one) == cost(other))
+  proof thrift.order_is_ignored(first.evidence, second.evidence)
+  proof_only(
+    one.cash == other.cash
+      and cost(one) == cost(other)
+      and loss(one) == loss(other)
+      and paid_by_balances(one.allocation) == paid_by_balances(other.allocation)
+  )
 }

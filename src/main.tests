@@ -4,7 +4,7 @@ import random
 import server/scenarios { CommandResult, run_command }
 import ./basket { Basket, Card, Item, Voucher }
 import ./comparison { Comparison }
-import ./money { Amount }
+import ./money { Amount, Money }
 import ./printed { PrintedReceipt }
 import ./samples { DrawnBasket, dairy, on_paper }
 
@@ -147,6 +147,37 @@ test "the new receipt's figures stay the same where order changes the old one's"
     var rng = random.new(2), changed = 0
     for drawn in samples.close_baskets(200) {
       if check_rescan(drawn, edit rng) { changed += 1 }
+    }
+
+    expect changed >= 50
+  })
+}
+
+// What's lost, what's handed back, and what the balances pay, which the sale tells from its paper.
+fn paper_totals(receipt: PrintedReceipt, sale: Basket) -> (Money, Money, Money) {
+  var by_balances: Money = 0
+  for at, voucher in sale.vouchers {
+    if not voucher.paper { by_balances += receipt.vouchers[at].paid }
+  }
+
+  (
+    receipt.vouchers.sum(shown => shown.lost),
+    receipt.vouchers.sum(shown => shown.handed_back),
+    by_balances,
+  )
+}
+
+test "order doesn't change what the new receipt loses, or what the balances pay" with scenarios {
+  with_tool(() => {
+    var rng = random.new(7), changed = 0
+    for drawn in samples.close_baskets(200) {
+      sale = samples.with_paper(drawn.basket(), edit rng)
+      other = rescanned(sale, edit rng)
+      (old_a, a) = print_receipts(sale, drawn.coin())
+      (old_b, b) = print_receipts(other, drawn.coin())
+      expect paper_totals(a, sale) == paper_totals(b, other) and a.cost() == b.cost()
+      expect paper_totals(a, sale).0 <= paper_totals(old_a, sale).0
+      if paper_totals(old_a, sale) != paper_totals(old_b, other) { changed += 1 }
     }
 
     expect changed >= 50

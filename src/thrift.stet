@@ -81,3 +81,19 @@ pub proof fn canceling_loses_no_less(thrift: Thrift, shares: [Share]) {
   whole_set_is_a_limit(best.lines, best.vouchers, best.shares)
   whole_set_is_a_limit(best.lines, best.vouchers, shares)
 }
+
+// The same is lost, and paper pays the same, in whatever order the vouchers and goods were scanned.
+pub proof fn order_is_ignored(first: Thrift, second: Thrift) {
+  spec a = first.best.allocation
+  spec b = second.best.allocation
+
+  require is_permutation(a.lines, b.lines) and is_permutation(a.vouchers, b.vouchers)
+
+  claim lost_when_taken(a.vouchers, a.shares) == lost_when_taken(b.vouchers, b.shares)
+  claim paid_by_paper(a.vouchers, a.shares) == paid_by_paper(b.vouchers, b.shares)
+
+  // The paper that each takes is one of the sets that the other beats.
+  optimum.order_is_ignored(first.best, second.best)
+  beats_a_rescan(a, b)
+  beats_a_rescan(b, a)
+}

@@ -166,3 +166,27 @@ proof fn whole_set_is_a_limit(lines: [Line], vouchers: [Voucher], shares: [Share
   optimum.no_ceiling_is_lower(lines, balances_in(vouchers) + few, together)
   taken_is_worth_no_more(vouchers, shares, together)
 }
+
+proof fn beats_a_rescan(best: Allocation, other: Allocation) {
+  require is_permutation(best.lines, other.lines) and is_permutation(best.vouchers, other.vouchers)
+  require beats_every_set(best) and paid_in_all(best.shares) == paid_in_all(other.shares)
+
+  claim lost_when_taken(best.vouchers, best.shares) <= lost_when_taken(other.vouchers, other.shares)
+  claim if lost_when_taken(best.vouchers, best.shares)
+      == lost_when_taken(other.vouchers, other.shares) {
+    paid_by_paper(other.vouchers, other.shares) <= paid_by_paper(best.vouchers, best.shares)
+  }
+
+  few = taken(other.vouchers, other.shares)
+  taken_set_is_a_limit(other.lines, other.vouchers, other.shares)
+  permutation_filter(best.vouchers, other.vouchers, voucher => voucher.paper)
+  permutation_filter(best.vouchers, other.vouchers, voucher => not voucher.paper)
+  is_beaten(best, few)
+  optimum.lowest_ignores_order(best.lines, few, other.lines, few)
+  optimum.lowest_ignores_order(
+    best.lines,
+    balances_in(best.vouchers) + few,
+    other.lines,
+    balances_in(other.vouchers) + few,
+  )
+}
