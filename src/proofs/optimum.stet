@@ -103,15 +103,11 @@ proof fn stick_last(lines: [Line], others: [Voucher], last: Voucher, stuck: [Vou
     <= goods_for(last, lines)
       + ceiling(lines.filter(line => not is_eligible(last, line)), others, stuck)
 
-  filter_sum(lines, line => not is_eligible(last, line), line => amount_if_open(line, stuck))
   sum_le(
     others,
     voucher => value_unless_stuck(voucher, stuck + [last]),
     voucher => value_unless_stuck(voucher, stuck),
   )
-  prove every line in lines {
-    is_open_to(line, stuck + [last]) == (is_eligible(last, line) or is_open_to(line, stuck))
-  }
 }
 
 pub proof fn lowest_ignores_order(
@@ -148,8 +144,4 @@ pub proof fn stuck_vouchers_are_bounded(
     <= lines.sum(line => amount_if_open(line, stuck))
 
   open_lines_are_bounded(lines, shares, stuck, lines.size)
-  prove every share in shares {
-    from_stuck(share, vouchers, stuck, vouchers.size)
-      <= toward_open(share, lines, stuck, lines.size)
-  }
 }

@@ -56,7 +56,6 @@ proof fn is_beaten(best: Allocation, few: [Voucher]) {
   balances = balances_in(best.vouchers)
   same = members(papers, set_of(papers, few))
   every_part_is_a_set(papers, few)
-  optimum.lowest_ignores_order(best.lines, same, best.lines, few)
   optimum.lowest_ignores_order(best.lines, balances + same, best.lines, balances + few)
 }
 
@@ -179,8 +178,6 @@ proof fn beats_a_rescan(best: Allocation, other: Allocation) {
 
   few = taken(other.vouchers, other.shares)
   taken_set_is_a_limit(other.lines, other.vouchers, other.shares)
-  permutation_filter(best.vouchers, other.vouchers, voucher => voucher.paper)
-  permutation_filter(best.vouchers, other.vouchers, voucher => not voucher.paper)
   is_beaten(best, few)
   optimum.lowest_ignores_order(best.lines, few, other.lines, few)
   optimum.lowest_ignores_order(
