@@ -1,5 +1,5 @@
 # Split payments
-The register's old C module spends vouchers in the order scanned, so a broad voucher can use up the only goods that a narrow one covers. This command keeps that module's prices, and matches vouchers to goods so that they pay as much as they can. Cards and rounded cash pay the rest. For each basket it prints the old receipt and the new one, and explains anything more that the old routine demanded.
+The register's old C module spends vouchers in the order scanned, so a broad voucher can use up the only goods that a narrow one covers. This command keeps that module's prices, and matches vouchers to goods so that they pay as much as they can and lose as little as they can. Cards and rounded cash pay the rest. For each basket it prints the old receipt and the new one, and explains anything more that the old routine demanded, and any voucher value that it wasted.
 
 ## Running it
 Building needs a C compiler. Keep the folder main.foreign beside the program.
@@ -8,7 +8,7 @@ Building needs a C compiler. Keep the folder main.foreign beside the program.
     tmp/main examples/baskets.json
     tmp/main --overcharged --coin 0.10 < examples/baskets.json
 
-`--overcharged` shows only the baskets where the old routine demanded more. `--coin` is the smallest coin, which is 0.05 by default. The second run ends like this:
+`--overcharged` shows only the baskets where the old routine demanded more, or wasted voucher value. `--coin` is the smallest coin, which is 0.05 by default. The second run ends like this:
 
     The old routine demanded 2.00 more.
       Voucher 1 (Grocery) spent 2.00 on Milk x2, which other vouchers could pay. It now spends 2.00 on Bread instead.
@@ -25,10 +25,19 @@ The input is a JSON list of baskets, as in [examples/baskets.json](examples/bask
 |-|-|-|
 | basket | `id` (text), `items` | `vouchers`, `cards`, `cash` (the amount handed over) |
 | item | `name`, `category`, `price` (for one) | `quantity`, `percent_off`, `tax_percent` |
-| voucher | `name`, `value`, `covers` (a list of categories) | `excludes` (a list of item names) |
+| voucher | `name`, `value`, `covers` (a list of categories) | `excludes` (a list of item names), `paper` (true or false) |
 | card | `name`, `limit` (the most to charge) | |
 
 An id names one sale, so two baskets with exactly the same id are a mistake in the input, whether or not their contents match. The message gives the id and both positions, counted from 1. Ids that differ at all, such as `a7` and `A7`, are different sales.
+
+### Paper vouchers
+A voucher with `"paper": true` can be used only once. Any other is a *balance*, which keeps what it doesn't spend, shown as `unused`. More than 12 paper vouchers in a basket is a mistake in the input.
+
+The old register cancels all the paper that's scanned, so whatever it doesn't spend is `lost`. On the new receipt, a paper voucher that pays nothing is `handed back`, and one that pays anything loses the rest. Vouchers still pay all that they can, but lose as little as possible, and then paper pays before the balances. NOTES.md has the rules in full.
+
+A receipt *uses up* what its vouchers pay or lose, and a basket's *waste* is how much more the old one uses up than the new. So it leaves out value that the overcharge already makes good. If the file has any paper, the summary has a second line:
+
+    Voucher value wasted: 2 of 3 baskets, 3.00 in all.
 
 ### Near-miss spellings
 Names and categories are compared exactly, as the old register compares them. Two spellings are *alike* if they differ only in upper and lower case, in whitespace at either end, or in whether an accented letter is one character or two. If taking alike spellings as equal would change whether a voucher may pay for an item of its basket, whatever the amounts, that's a mistake in the input. One such near miss is reported:
@@ -47,27 +56,32 @@ The proofs start from baskets that have been read, and stop at the figures of th
 - Each card in turn pays what the vouchers and earlier cards leave, up to its limit.
 - If cash is handed over and covers the rest, rounded to the nearest coin with a tie going up, the register keeps just that and nothing is left to pay. Otherwise there's no rounding and no change.
 - The cash that's kept and the change are whole numbers of coins, and change is never more than the cash handed over.
-- Once ids and spellings have been checked, working out a basket's receipts is refused only if its cash isn't a whole number of coins, or the C module says that its total is too large.
+- Every cent of each voucher is exactly one of paid, unused, lost or handed back. A balance loses nothing. Paper is handed back, whole, just when it pays nothing on the new receipt.
+- A basket's waste is exactly how much more the old receipt uses up than the new, or else nothing.
+- Once ids and spellings have been checked, working out a basket's receipts is refused only if its cash isn't a whole number of coins, it has more than 12 paper vouchers, or the C module says that its total is too large.
 
 **Proved,** of the input
 - There's no report, and so no receipt, if any basket has a near miss that changes whether a voucher may pay for an item.
 - The search for one finds it just when the basket has one, in whatever order its items and vouchers were scanned. Which spellings are alike is left to Stet's `unicode.name_key`.
 - There's no report, and so no summary, if two baskets have the same id. The check of ids refuses no other file.
 
-**Checked on every basket.** The matching and the C module aren't proved. Their answers go through checks, and the command stops without printing a receipt if one fails. It's proved that, for answers that pass:
+**Checked on every basket.** The matching, the choice of paper and the C module aren't proved. Their answers go through checks, and the command stops without printing a receipt if one fails. It's proved that, for answers that pass:
 - Both receipts have one line for each of the basket's items, with its name, category and quantity, at the price that the rule in NOTES.md gives. So a change to the C module's prices has to be made in src/pricing.stet too.
 - On either receipt, no voucher pays for an item of the basket that it excludes or doesn't cover, or pays more than its value, and no item is overpaid.
 - No other use of the vouchers pays more than the new receipt's does, and the new receipt never costs the customer more than the old one. The overcharge is exactly the difference.
-- On the new receipt, the customer's cost, the amount left to pay, the rounding and the change are the same in whatever order the basket's items, vouchers and cards were scanned.
+- No other use of the vouchers that pays as much loses less, and none that loses the same takes less from the balances. The new receipt never loses more than the old one.
+- On the new receipt, the customer's cost, the amount left to pay, the rounding, the change, the total lost and the total that balances pay are the same in whatever order the basket's items, vouchers and cards were scanned.
 
 **Only tested**
 - That the checks always pass. The matching and the prices are compared with slow models on generated input.
-- That the new receipt moves as little voucher value as it can, and that no voucher pays less than it did. The claims alone allow any matching that pays the most.
+- That a tie between sets of paper goes to the first scanned, that the new receipt then moves as little voucher value as it can, and that without paper no voucher pays less than it did. The claims alone allow any matching that pays the most, loses the least and spares the balances. Small baskets with paper are compared with every way of spending their vouchers.
 - That the C module spends vouchers in the order scanned, against a slow model, and when it calls a total too large, on examples.
 - Printing. Generated baskets' receipts are read back, and each row is compared with the basket and the proved figures. The command is also run on shuffled baskets, and has to print the same totals on the new receipt.
 - The explanations. On generated baskets, the amounts that they name have to turn the old receipt's rows into the new one's, and add up, with cash rounding, to the overcharge.
 - Which spellings are alike, that a harmless near miss isn't refused, and that the message names a near miss that matters. Generated baskets are compared with a model that has its own table of spellings.
 - The positions that are reported for a repeated id.
-- Reading the input, choosing the baskets to show, and the summary, which refuses overcharges that add up to too much.
+- Reading the input, choosing the baskets to show, and the summary, which refuses overcharges or waste that add up to too much.
 
 100,000 baskets of 8 items take about 3 seconds and 350 MB. One basket's time and memory grow with its items times its vouchers: 10,000 items and 1,000 vouchers take up to 650 MB, and about a second in ten categories, or 7 seconds in a hundred.
+
+A basket of 50 items, 12 paper vouchers and 3 balances takes under a tenth of a second. With 12 paper vouchers, 10,000 items and 1,000 vouchers took 2 to 5 seconds, and 200,000 items and 15 vouchers took 9 to 25.
