@@ -1,7 +1,7 @@
 # Notes
 
 ## Open questions
-None.
+Is this how the card minimum should give way to rule 3? Taken only in the order scanned, it breaks that rule: with 8.00 owed and a minimum of 5.00, limits of 5.00 and then 50.00 leave 3.00 to pay, and the other way round they leave nothing. So where the order of cards matters, the register picks the order, as under "Other rules", and here the second card pays all 8.00. It does so even when cash would cover the difference, so that the cost, the rounding and the change still don't depend on scanning order.
 
 ## Rules that must always hold
 1. A voucher never pays for an item that it excludes or doesn't cover, and never pays more than it's worth.
@@ -16,6 +16,8 @@ None.
 10. No other way for my vouchers to pay as much loses less of their value, and the new receipt never loses more than the old.
 11. On both receipts, every cent of each voucher is exactly one of paid, unused, lost or handed back.
 12. On the new receipt, neither the total lost nor the total that my balances pay depends on the order of scanning.
+13. Each of my cards is charged either nothing, or an amount from the minimum up to its limit.
+14. The minimum never changes what any of my vouchers pays, keeps or loses.
 
 ## Other rules
 - A line's discount comes off first, and tax is added to the rest. Each is rounded once for the whole line, with half a cent going up.
@@ -24,6 +26,9 @@ None.
 - A voucher is paper or a balance. A basket may have 12 paper vouchers at most, counting any that are worth 0.00 or cover none of its goods.
 - What a balance doesn't spend is shown as unused. What paper doesn't spend is lost, except that the new receipt hands back whole a paper voucher that pays nothing. None of these is a payment, change or part of the overcharge.
 - Vouchers pay first, then cards in the order scanned, and then cash. A card's limit is how a sale is split: with 8.00 owed, a limit of 3.00 leaves 5.00 for cash.
+- A card that would be charged less than the minimum is passed over. No card or voucher holds back to help another reach it: with 12.00 owed and a minimum of 5.00, two limits of 8.00 leave 4.00.
+- With a minimum, the cards pay in all what they would if the highest limit went first. But if that leaves something to pay after cash, and another order pays everything, they pay everything. They're taken in the order scanned whenever that gives this total, and otherwise in the order that does.
+- A card that pays nothing has a `minimum charge` row unless its limit is 0.00, or the vouchers and the cards above it on the receipt leave nothing owed.
 - Both receipts take cards and cash by the same rule, so any difference between them comes from the vouchers.
 - The smallest coin is 0.05 unless another is named, and a tie in cash rounding goes up.
 - Only cash that finishes the sale is rounded. If there's none, or too little, what's left to pay is exact.
