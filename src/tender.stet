@@ -22,6 +22,12 @@ pub spec fn are_charged_in_turn(charges: [Amount], due: Int, cards: [Card]) -> B
   }
 }
 
+// Each card pays nothing, or from the minimum up to its limit.
+pub spec fn are_within_bounds(charges: [Amount], limits: [Amount], minimum: Amount) -> Bool {
+  charges.size == limits.size
+    and every at, limit in limits { charges[at] == 0 or minimum <= charges[at] <= limit }
+}
+
 // A tie goes up.
 pub spec fn is_nearest_in_coins(cents: Int, owed: Int, coin: Coin) -> Bool {
   cents % coin.units == 0 and -coin.units < 2 * (cents - owed) <= coin.units
@@ -45,21 +51,32 @@ pub spec fn is_taken_correctly(payment: CashPayment, owed: Int, coin: Coin) -> B
   }
 }
 
-// Charges each card in turn, up to its limit, and returns the charges.
-pub fn charge_cards(due: Amount, cards: [Card]) -> List<Amount> {
-  claim result.size == cards.size
-  claim every at, card in cards { result[at] <= card.limit }
-  claim result.sum(charge => charge.units) == min(due.units, cards.sum(card => card.limit.units))
-  claim are_charged_in_turn(result, due.units, cards)
+// Charges each card in turn, up to its limit, and passes over one that would pay less than the
+// minimum.
+fn charge_in_turn(due: Amount, limits: [Amount], minimum: Amount) -> List<Amount> {
+  claim are_within_bounds(result, limits, minimum)
+  claim result.sum(charge => charge.units) <= due.units
 
   var charges = List<Amount>(), owed = due
-  for card in cards {
-    charge = min(owed, card.limit)
+  for limit in limits {
+    offer = min(owed, limit)
+    charge: Amount = if offer < minimum { 0 } else { offer }
     charges.push(charge)
     owed -= charge
   }
 
   charges
+}
+
+// Charges each card in turn, up to its limit, and returns the charges.
+pub fn charge_cards(due: Amount, cards: [Card], minimum: Amount = 0) -> List<Amount> {
+  claim are_within_bounds(result, cards.map(card => card.limit), minimum)
+  claim if minimum == 0 {
+    result.sum(charge => charge.units) == min(due.units, cards.sum(card => card.limit.units))
+      and are_charged_in_turn(result, due.units, cards)
+  }
+
+  charge_in_turn(due, cards.map(card => card.limit), minimum)
 }
 
 // What to add to reach the nearest whole number of coins. A tie goes up.

@@ -11,6 +11,22 @@ test "cards are charged in turn, and never for more than is due" {
   expect charge_cards(7.03, [card(5)]) == [5]
 }
 
+// What cards with these limits are charged, where the minimum is 5.00.
+fn charged(due: Amount, limits: [Amount]) -> List<Amount> {
+  charge_cards(due, limits.map(limit => card(limit)), 5)
+}
+
+test "a card is charged at least the minimum, or nothing" {
+  expect charged(5, [50]) == [5]
+  expect charged(4.99, [50, 50]) == [0, 0]
+  expect charged(12.40, [3, 50]) == [0, 12.40]
+  expect charged(20, [0, 8, 50, 50]) == [0, 8, 12, 0]
+}
+
+test "a card doesn't hold back to help another reach the minimum" {
+  expect charged(12, [8, 8]) == [8, 0]
+}
+
 test "cash is rounded to the nearest coin" {
   expect outcome(4.00, 5) == (0, 1, 0)
   expect outcome(4.02, 5) == (-0.02, 1, 0)
