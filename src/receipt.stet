@@ -44,7 +44,7 @@ pub fn Receipt.new(
   claim result.cash.handed_over == cash.amount
 
   due = allocation.due()
-  charges = tender.charge_cards(due, cards)
+  charges = tender.charge_cards(due, cards, 0, cash)
   payment = tender.pay_cash(due - charges.sum(), cash)
   Receipt { allocation, idle_paper, cards, charges, cash: payment }
 }

@@ -68,15 +68,62 @@ fn charge_in_turn(due: Amount, limits: [Amount], minimum: Amount) -> List<Amount
   charges
 }
 
-// Charges each card in turn, up to its limit, and returns the charges.
-pub fn charge_cards(due: Amount, cards: [Card], minimum: Amount = 0) -> List<Amount> {
+// Looks for an order in which the cards pay all that's due, given their limits from the highest
+// down. It's enough to try each run of neighbors, with the highest of them paying last: moving a
+// run down by one card can't take that last charge from below the minimum to above its limit.
+fn charge_in_full(due: Amount, limits: [Amount], minimum: Amount) -> List<Amount>? {
+  claim if result is some(charges) {
+    are_within_bounds(charges, limits, minimum) and charges.sum(charge => charge.units) == due.units
+  }
+
+  var charges = List<Amount>.filled(limits.size, 0), first = 0, owed: Money = due
+  for at, limit in limits {
+    if limit < minimum { return none }
+    charges[at] = limit
+    owed -= limit
+    if owed > 0 { continue }
+
+    owed += charges[first]
+    if owed >= minimum {
+      charges[first] = owed
+      return charges
+    }
+
+    charges[first] = 0
+    first += 1
+  }
+
+  none
+}
+
+// What the cards pay if nothing but their limits, given from the highest down, decides their order.
+// Cash that would finish the sale is left to do so. Otherwise a cent more that's due could move the
+// sale from rounded cash to the cards and cost less, and the new receipt could be the dearer one.
+fn charge_by_rank(due: Amount, limits: [Amount], minimum: Amount, cash: Cash) -> List<Amount> {
+  charges = charge_in_turn(due, limits, minimum)
+  if pay_cash(due - charges.sum(), cash).left_to_pay == 0 { return charges }
+  charge_in_full(due, limits, minimum) else charges
+}
+
+// Returns each card's charge. One order of the cards can strand a remainder below the minimum where
+// another doesn't, and what's left to pay mustn't depend on scanning. So the limits alone decide
+// the total, and the order scanned is kept whenever it gives that total.
+pub fn charge_cards(due: Amount, cards: [Card], minimum: Amount, cash: Cash) -> List<Amount> {
   claim are_within_bounds(result, cards.map(card => card.limit), minimum)
   claim if minimum == 0 {
     result.sum(charge => charge.units) == min(due.units, cards.sum(card => card.limit.units))
       and are_charged_in_turn(result, due.units, cards)
   }
 
-  charge_in_turn(due, cards.map(card => card.limit), minimum)
+  limits = cards.map(card => card.limit)
+  scanned = charge_in_turn(due, limits, minimum)
+  order = List.filled_by(limits.size, at => at).sorted_by(at => -limits[at].units)
+  ranked = charge_by_rank(due, order.map(at => limits[at]), minimum, cash)
+  if ranked.sum() == scanned.sum() { return scanned }
+
+  var charges = List<Amount>.filled(limits.size, 0)
+  for rank, at in order { charges[at] = ranked[rank] }
+  charges
 }
 
 // What to add to reach the nearest whole number of coins. A tie goes up.
