@@ -36,13 +36,16 @@ spec fn is_paid_with(receipt: Receipt, sale: Basket, coin: Coin) -> Bool {
 }
 
 // Cards pay what the vouchers leave, and cash pays what the cards leave.
-spec fn takes_cards_then_cash(receipt: Receipt, sale: Basket, coin: Coin) -> Bool {
+spec fn takes_cards_then_cash(receipt: Receipt, sale: Basket, coin: Coin, minimum: Amount) -> Bool {
   due = receipt.allocation.lines.sum(line => line.amount.units)
     - paid_in_all(receipt.allocation.shares)
   charged = receipt.charges.sum(charge => charge.units)
-  are_charged_in_turn(receipt.charges, due, sale.cards)
-    and charged == min(due, sale.cards.sum(card => card.limit.units))
+  receipt.card_minimum == minimum
     and is_taken_correctly(receipt.cash, due - charged, coin)
+    and if minimum == 0 {
+      are_charged_in_turn(receipt.charges, due, sale.cards)
+        and charged == min(due, sale.cards.sum(card => card.limit.units))
+    }
 }
 
 // The cash that's kept and the change can both be counted out in coins.
@@ -84,7 +87,10 @@ spec fn is_thriftiest(receipt: Receipt) -> Bool {
   }
 }
 
-pub fn Comparison.of(sale: Basket, coin: Coin) -> Comparison {
+pub fn Comparison.of(sale: Basket, coin: Coin, card_minimum: Amount = 0) -> Comparison {
+  // Otherwise cash could round a remainder up past the minimum, and owing less would cost more.
+  require card_minimum.units % coin.units == 0
+
   // There are only three reasons to refuse a basket.
   claim (fails Refusal.uneven_cash) == (sale.cash.units % coin.units != 0)
   claim (fails Refusal.too_much_paper)
@@ -100,8 +106,8 @@ pub fn Comparison.of(sale: Basket, coin: Coin) -> Comparison {
   }
 
   claim if succeeds {
-    takes_cards_then_cash(result.old_receipt, sale, coin)
-      and takes_cards_then_cash(result.new_receipt, sale, coin)
+    takes_cards_then_cash(result.old_receipt, sale, coin, card_minimum)
+      and takes_cards_then_cash(result.new_receipt, sale, coin, card_minimum)
   }
 
   claim if succeeds {
@@ -146,8 +152,8 @@ pub fn Comparison.of(sale: Basket, coin: Coin) -> Comparison {
 
   Comparison {
     evidence: proof_only(chosen),
-    old_receipt: Receipt(scanned, :canceled, sale.cards, cash),
-    new_receipt: Receipt(matched.allocation, :handed_back, sale.cards, cash),
+    old_receipt: Receipt(scanned, :canceled, sale.cards, cash, card_minimum),
+    new_receipt: Receipt(matched.allocation, :handed_back, sale.cards, cash, card_minimum),
   }
 }
 
@@ -202,12 +208,12 @@ spec fn paid_by_balances(paid: Allocation) -> Int {
 // The new receipt's cost, rounding, change, what's left to pay, what's lost and what the balances
 // pay are the same in any order of scanning. Nothing runs this. It would be a lemma, if a lemma
 // could call the C module.
-pub fn order_is_ignored(a: Basket, b: Basket, coin: Coin) -> ProofOnly<Bool> {
-  proved require is_rescan(a, b)
+pub fn order_is_ignored(a: Basket, b: Basket, coin: Coin, card_minimum: Amount) -> ProofOnly<Bool> {
+  proved require is_rescan(a, b) and card_minimum.units % coin.units == 0
   claim if succeeds { result }
 
-  first = Comparison.of(a, coin)
-  second = Comparison.of(b, coin)
+  first = Comparison.of(a, coin, card_minimum)
+  second = Comparison.of(b, coin, card_minimum)
   spec one = first.new_receipt
   spec other = second.new_receipt
 

@@ -1,4 +1,4 @@
-import ./basket { Item }
+import ./basket { Card, Item }
 import ./samples { dairy, grocery }
 
 // The grocery voucher goes to the milk, so the dairy voucher is lost under the old routine.
@@ -33,4 +33,14 @@ test "cash rounding can add to the overcharge, or hide it" {
 
 test "cash that can't be made from coins is refused" {
   expect overcharge(sale(2, 4, cash: 10.01)) fails Refusal.uneven_cash
+}
+
+// The old receipt has 11.04 due and the new one 11.03, and only the first could all go on the
+// cards.
+test "a card minimum doesn't make the new receipt the dearer one" {
+  limits: [Amount; 2] = each([6.04, 10], [10, 6.04])
+  cards = limits.map(limit => Card { name: "Visa", limit })
+  basket = Basket { ..sale(0.01, 11.04, cash: each(1.05, 5)), cards }
+  compared = Comparison.of(basket, 0.05, 5)
+  expect compared.voucher_shortfall() == 0.01 and compared.overcharge() == 0
 }

@@ -18,6 +18,7 @@ pub data PrintedReceipt {
   total: Money = 0,
   vouchers: List<PrintedVoucher> = [],
   cards: List<Row> = [],
+  minimums: List<(Size, Money)> = [],  // each `minimum charge` row, and which card it's beneath
   rounding: Money = 0,
   cash: Money = 0,
   change: Money = 0,
@@ -49,6 +50,11 @@ fn PrintedReceipt.add(edit self, line: Str) {
   (padded, some(last)) = line.cut_last(' ') else panic("a row ends with an amount")
   label = padded.trim()
   amount = read_amount(last)
+  if line.starts_with("    minimum charge ") {
+    @minimums.push((@cards.size - 1, amount))
+    return
+  }
+
   if line.starts_with("    ") {
     edit voucher = @vouchers[@vouchers.size - 1]
     if amount == 0 { panic("a voucher's rows are left out at 0.00") }

@@ -60,7 +60,11 @@ fn receipt_rows(title: Str, receipt: Receipt, labels: [Text]) -> List<List<Text>
     if outcome.handed_back > 0 { rows.push(detail("handed back", outcome.handed_back)) }
   }
 
-  for at, card in receipt.cards { rows.push(entry("Card ({card.name})", -receipt.charges[at])) }
+  passed_over = receipt.passed_over()
+  for at, card in receipt.cards {
+    rows.push(entry("Card ({card.name})", -receipt.charges[at]))
+    if passed_over[at] { rows.push(detail("minimum charge", receipt.card_minimum)) }
+  }
 
   cash = receipt.cash
   if cash.handed_over > 0 {

@@ -1,5 +1,6 @@
 import random
 import ./basket { Basket, Card, Item }
+import ./money { Amount }
 import ./printed { PrintedReceipt, Row }
 import ./samples { DrawnBasket, DrawnLine, DrawnVoucher, FewCents, dairy, grocery }
 import ./tender { Coin }
@@ -137,32 +138,65 @@ fn check_against_receipt(paper: PrintedReceipt, receipt: Receipt, sale: Basket) 
     == (receipt.cash.rounding, receipt.cash.change, receipt.cash.left_to_pay)
 }
 
-fn check_rows(sale: Basket, coin: Coin) {
-  compared = Comparison.of(sale, coin)
+fn check_cards(paper: PrintedReceipt, sale: Basket, minimum: Amount) {
+  var owed = paper.total - paper.vouchers.sum(shown => shown.paid), expected = List<(Size, Money)>()
+  for at, card in sale.cards {
+    charge = paper.cards[at].amount
+    expect charge == 0 or minimum <= charge <= card.limit
+    if charge == 0 and min(owed, card.limit) > 0 { expected.push((at, minimum)) }
+    owed -= charge
+  }
+
+  expect paper.minimums == expected
+  if minimum == 0 { expect paper.minimums.is_empty() }
+}
+
+// Returns the old receipt and the new one.
+fn check_rows(sale: Basket, coin: Coin, minimum: Amount = 0) -> (PrintedReceipt, PrintedReceipt) {
+  compared = Comparison.of(sale, coin, minimum)
   (old_paper, new_paper) = printed.read_receipts(receipts("7", compared))
   check_against_basket(old_paper, sale)
   check_against_basket(new_paper, sale)
   check_against_receipt(old_paper, compared.old_receipt, sale)
   check_against_receipt(new_paper, compared.new_receipt, sale)
+  check_cards(old_paper, sale, minimum)
+  check_cards(new_paper, sale, minimum)
 
   // Only the new register hands paper back, and just when it paid nothing.
   expect old_paper.vouchers.all(shown => shown.handed_back == 0)
   for shown in new_paper.vouchers {
     expect if shown.paid == 0 { shown.lost == 0 } else { shown.handed_back == 0 }
   }
+
+  (old_paper, new_paper)
 }
 
 test "each row names the right goods or payment, and the right amount" (drawn: DrawnBasket) {
-  check_rows(drawn.basket(), drawn.coin())
+  _ = check_rows(drawn.basket(), drawn.coin())
 }
 
 test "each row is right when vouchers only just cover the basket" {
-  for drawn in samples.close_baskets(300) { check_rows(drawn.basket(), drawn.coin()) }
+  for drawn in samples.close_baskets(300) { _ = check_rows(drawn.basket(), drawn.coin()) }
 }
 
 test "each row is right when some vouchers are paper" {
   var rng = random.new(4)
   for drawn in samples.close_baskets(300) {
-    check_rows(samples.with_paper(drawn.basket(), edit rng), drawn.coin())
+    _ = check_rows(samples.with_paper(drawn.basket(), edit rng), drawn.coin())
   }
+}
+
+test "each row is right with a card minimum, which changes no voucher's rows" {
+  var rng = random.new(9), passed_over = 0, charged = 0
+  for drawn in samples.close_baskets(300) {
+    sale = samples.with_cards(samples.with_paper(drawn.basket(), edit rng), edit rng)
+    (old_paper, new_paper) = check_rows(sale, drawn.coin(), drawn.coin() * rng.between(1, 3))
+    (old_plain, new_plain) = check_rows(sale, drawn.coin())
+    expect old_paper.vouchers == old_plain.vouchers and new_paper.vouchers == new_plain.vouchers
+    expect new_paper.cost() <= old_paper.cost()
+    passed_over += new_paper.minimums.size
+    charged += new_paper.cards.count(row => row.amount > 0)
+  }
+
+  expect passed_over >= 100 and charged >= 100
 }

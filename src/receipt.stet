@@ -12,6 +12,7 @@ pub type Receipt {
   pub readonly allocation: Allocation,
   pub readonly idle_paper: IdlePaper,
   pub readonly cards: List<Card>,
+  pub readonly card_minimum: Amount,
   pub readonly charges: List<Amount>,  // for each card
   pub readonly cash: CashPayment,
 }
@@ -24,6 +25,7 @@ pub type Receipt {
   claim @cash.change == 0 or @cash.left_to_pay == 0
 
   claim @charges.size == @cards.size and every at, card in @cards { @charges[at] <= card.limit }
+  claim every charge in @charges { charge == 0 or charge >= @card_minimum }
 
 // The cents that come out of the customer's own pocket, now or later.
 pub spec fn cost(receipt: Receipt) -> Int {
@@ -39,20 +41,32 @@ pub fn Receipt.new(
   idle_paper: IdlePaper,
   cards: [Card],
   cash: Cash,
+  card_minimum: Amount = 0,
 ) -> Receipt {
   claim result.allocation == old allocation and result.cards == cards
-  claim result.cash.handed_over == cash.amount
+  claim result.cash.handed_over == cash.amount and result.card_minimum == card_minimum
 
   due = allocation.due()
-  charges = tender.charge_cards(due, cards, 0, cash)
+  charges = tender.charge_cards(due, cards, card_minimum, cash)
   payment = tender.pay_cash(due - charges.sum(), cash)
-  Receipt { allocation, idle_paper, cards, charges, cash: payment }
+  Receipt { allocation, idle_paper, cards, card_minimum, charges, cash: payment }
 }
 
 pub fn Receipt.total(self) -> Amount {
   claim result.units == @allocation.lines.sum(line => line.amount.units)
 
   @allocation.lines.sum(line => line.amount)
+}
+
+// For each card, whether it pays nothing though it has a limit and something is still owed.
+pub fn Receipt.passed_over(self) -> List<Bool> {
+  var passed = List<Bool>(), owed = @allocation.due()
+  for at, card in @cards {
+    passed.push(@charges[at] == 0 and card.limit > 0 and owed > 0)
+    owed -= @charges[at]
+  }
+
+  passed
 }
 
 // What became of one voucher's value.
@@ -118,13 +132,14 @@ pub proof fn order_is_ignored(
   cards_a: [Card],
   cards_b: [Card],
   cash: Cash,
+  card_minimum: Amount,
 ) {
   require is_permutation(a.allocation.lines, b.allocation.lines)
   require is_permutation(a.allocation.vouchers, b.allocation.vouchers)
   require is_permutation(cards_a, cards_b)
 
-  claim Receipt(a.allocation, :handed_back, cards_a, cash).cash
-    == Receipt(b.allocation, :handed_back, cards_b, cash).cash
+  claim Receipt(a.allocation, :handed_back, cards_a, cash, card_minimum).cash
+    == Receipt(b.allocation, :handed_back, cards_b, cash, card_minimum).cash
 
   optimum.order_is_ignored(a, b)
 }

@@ -117,3 +117,12 @@ pub fn with_paper(take sale: Basket, edit rng: random.Rng) -> Basket {
   for at in 0..min(sale.vouchers.size, 12) { sale.vouchers[at].paper = rng.chance(0.65) }
   sale
 }
+
+// Adds two cards, so that their order often matters to a card minimum.
+pub fn with_cards(take sale: Basket, edit rng: random.Rng) -> Basket {
+  for name in ["Debit", "Prepaid"] {
+    sale.cards.push(Card { name, limit: Money.units(rng.below(30)) })
+  }
+
+  sale
+}
