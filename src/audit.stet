@@ -50,7 +50,14 @@ fn Tally.add(edit self, amount: Amount) -> Bool {
 }
 
 // Fails if any basket is refused, so that a summary never leaves one out.
-pub fn report(baskets: [Basket], coin: Coin, only_overcharged: Bool) -> Text {
+pub fn report(
+  baskets: [Basket],
+  coin: Coin,
+  only_overcharged: Bool,
+  card_minimum: Amount = 0,
+) -> Text {
+  require card_minimum.units % coin.units == 0
+
   claim if succeeds { has_distinct_ids(baskets) }
   claim if succeeds {
     every sale in baskets { not has_near_miss(sale) }
@@ -65,7 +72,7 @@ pub fn report(baskets: [Basket], coin: Coin, only_overcharged: Bool) -> Text {
       fail RefusedBasket { id: sale.id, reason: near_miss_reason(miss, sale.vouchers) }
     }
 
-    compared = Comparison.of(sale, coin) catch refusal {
+    compared = Comparison.of(sale, coin, card_minimum) catch refusal {
       fail RefusedBasket { id: sale.id, reason: refusal.message }
     }
 

@@ -1,4 +1,4 @@
-// split-payments [--coin AMOUNT] [--overcharged] [FILE]
+// split-payments [--coin AMOUNT] [--card-minimum AMOUNT] [--overcharged] [FILE]
 //
 // Reads baskets, and prints the old register's receipt and the new one for each, and why they
 // differ.
@@ -7,16 +7,23 @@ import io
 import system
 import ./audit
 import ./basket
+import ./money { Amount }
 import ./tender { Coin }
 
 // Compares how the old register and the new one take payment for each basket.
 data Options {
   file: cli.File?,    // a JSON list of baskets, or else standard input
   coin: Coin = 0.05,  // the smallest coin, which cash is rounded to
+  // the least that a card may be charged, a multiple of the smallest coin
+  card_minimum: Amount = 0,
   overcharged: Bool,  // show only the baskets where the old routine demanded more, or wasted value
 }
+  where card_minimum.units % coin.units == 0,
+    "--card-minimum must be a multiple of the smallest coin"
 
-Options is cli.Cli { file as "FILE", coin as "--coin AMOUNT" }
+Options is cli.Cli {
+  file as "FILE", coin as "--coin AMOUNT", card_minimum as "--card-minimum AMOUNT"
+}
 
 type Failure = bad_input(Text) | read_failed(Text) | write_failed(Text)
 
@@ -29,7 +36,9 @@ fn run(options: Options) {
   input = read_input(options.file) catch e { fail Failure.read_failed("{e}") }
   baskets = basket.parse(input) catch e { fail Failure.bad_input("{e}") }
 
-  output = audit.report(baskets, options.coin, options.overcharged) catch refused {
+  output = audit.report(
+    baskets, options.coin, options.overcharged, options.card_minimum,
+  ) catch refused {
     fail Failure.bad_input("basket {refused.id}: {refused.reason}")
   }
 

@@ -98,8 +98,8 @@ test "a misspelled exclusion is refused, and not ignored" with scenarios {
   })
 }
 
-fn print_receipts(sale: Basket, coin: Coin) -> (PrintedReceipt, PrintedReceipt) {
-  ran = run_command("--coin {coin}", input: "[{json.encode(sale)}]")
+fn print_receipts(sale: Basket, coin: Coin, options: Str = "") -> (PrintedReceipt, PrintedReceipt) {
+  ran = run_command("--coin {coin} {options}", input: "[{json.encode(sale)}]")
   expect ran.exit_code == 0 and ran.stderr == ""
   printed.read_receipts(ran.stdout)
 }
@@ -709,4 +709,35 @@ test "vouchers that aren't paper are balances" with scenarios {
     """
 
   expect_report("", input, expected)
+}
+
+test "the card minimum has to be a whole number of coins, and can't be negative" with scenarios {
+  input = json.encode([gum("4012")])
+  with_tool(() => {
+    expect run_command("--card-minimum 2.52", input: input) == CommandResult {
+      exit_code: 2,
+      stderr: "split-payments: --card-minimum must be a multiple of the smallest coin (see --help)\n",
+    }
+
+    for wrong in ["-5", "-0.05", "5.001", "five", "", "5.05 --coin 0.10", "99999999999999999999"] {
+      ran = run_command("--card-minimum {wrong}", input: input)
+      expect ran.exit_code == 2 and ran.stdout == "" and ran.stderr.contains("--card-minimum")
+    }
+
+    expect run_command("--help").stdout.contains("--card-minimum AMOUNT")
+  })
+}
+
+test "with a card minimum, order doesn't change the new receipt's figures" with scenarios {
+  with_tool(() => {
+    var rng = random.new(10)
+    for drawn in samples.close_baskets(200) {
+      sale = samples.with_cards(drawn.basket(), edit rng)
+      options = "--card-minimum {drawn.coin() * rng.between(1, 3)}"
+      (_, a) = print_receipts(sale, drawn.coin(), options)
+      (_, b) = print_receipts(rescanned(sale, edit rng), drawn.coin(), options)
+      expect (a.cost(), a.rounding, a.change, a.left_to_pay)
+        == (b.cost(), b.rounding, b.change, b.left_to_pay)
+    }
+  })
 }
