@@ -741,3 +741,366 @@ test "with a card minimum, order doesn't change the new receipt's figures" with 
     }
   })
 }
+
+fn card(name: Str, limit: Amount) -> Card { Card { name, limit } }
+
+test "a card pays from the minimum up, and otherwise cash does, or nothing" with scenarios {
+  sales: List<Basket> = [
+    Basket {
+      id: "4001",
+      items: [goods("Sandwich", "deli", 4.99)],
+      cards: [card("Visa", 50)],
+      cash: 10,
+    },
+    Basket { id: "4002", items: [goods("Salad", "deli", 5)], cards: [card("Visa", 50)] },
+    Basket { id: "4003", items: [goods("Coffee", "drinks", 3.22)], cards: [card("Visa", 50)] },
+  ]
+
+  expected = """
+    Basket 4001
+
+    Old receipt
+      Sandwich                  4.99
+      Total                     4.99
+      Card (Visa)               0.00
+        minimum charge  5.00
+      Cash rounding             0.01
+      Cash                    -10.00
+      Change                    5.00
+      Left to pay               0.00
+
+    New receipt
+      Sandwich                  4.99
+      Total                     4.99
+      Card (Visa)               0.00
+        minimum charge  5.00
+      Cash rounding             0.01
+      Cash                    -10.00
+      Change                    5.00
+      Left to pay               0.00
+
+    The old routine demanded nothing more.
+
+    Basket 4002
+
+    Old receipt
+      Salad           5.00
+      Total           5.00
+      Card (Visa)    -5.00
+      Left to pay     0.00
+
+    New receipt
+      Salad           5.00
+      Total           5.00
+      Card (Visa)    -5.00
+      Left to pay     0.00
+
+    The old routine demanded nothing more.
+
+    Basket 4003
+
+    Old receipt
+      Coffee                  3.22
+      Total                   3.22
+      Card (Visa)             0.00
+        minimum charge  5.00
+      Left to pay             3.22
+
+    New receipt
+      Coffee                  3.22
+      Total                   3.22
+      Card (Visa)             0.00
+        minimum charge  5.00
+      Left to pay             3.22
+
+    The old routine demanded nothing more.
+
+    Overcharged: 0 of 3 baskets, by 0.00 in all.
+
+    """
+
+  expect_report("--card-minimum 5.00", json.encode(sales), expected)
+}
+
+test "a card whose limit is below the minimum is passed over" with scenarios {
+  sales: List<Basket> = [
+    Basket {
+      id: "4004",
+      items: [goods("Wine", "drinks", 12.40)],
+      cards: [card("Prepaid", 3), card("Visa", 50)],
+    },
+    Basket { id: "4005", items: [goods("Pizza", "deli", 7.03)], cards: [card("Visa", 5)], cash: 5 },
+  ]
+
+  expected = """
+    Basket 4004
+
+    Old receipt
+      Wine                     12.40
+      Total                    12.40
+      Card (Prepaid)            0.00
+        minimum charge  5.00
+      Card (Visa)             -12.40
+      Left to pay               0.00
+
+    New receipt
+      Wine                     12.40
+      Total                    12.40
+      Card (Prepaid)            0.00
+        minimum charge  5.00
+      Card (Visa)             -12.40
+      Left to pay               0.00
+
+    The old routine demanded nothing more.
+
+    Basket 4005
+
+    Old receipt
+      Pizza             7.03
+      Total             7.03
+      Card (Visa)      -5.00
+      Cash rounding     0.02
+      Cash             -5.00
+      Change            2.95
+      Left to pay       0.00
+
+    New receipt
+      Pizza             7.03
+      Total             7.03
+      Card (Visa)      -5.00
+      Cash rounding     0.02
+      Cash             -5.00
+      Change            2.95
+      Left to pay       0.00
+
+    The old routine demanded nothing more.
+
+    Overcharged: 0 of 2 baskets, by 0.00 in all.
+
+    """
+
+  expect_report("--card-minimum 5.00", json.encode(sales), expected)
+}
+
+test "a card that would have paid nothing anyway has no minimum's row" with scenarios {
+  sales: List<Basket> = [
+    Basket {
+      id: "4006",
+      items: [goods("Charcoal", "household", 20)],
+      cards: [card("Empty", 0), card("Debit", 8), card("Visa", 50), card("Spare", 50)],
+    },
+  ]
+
+  expected = """
+    Basket 4006
+
+    Old receipt
+      Charcoal         20.00
+      Total            20.00
+      Card (Empty)      0.00
+      Card (Debit)     -8.00
+      Card (Visa)     -12.00
+      Card (Spare)      0.00
+      Left to pay       0.00
+
+    New receipt
+      Charcoal         20.00
+      Total            20.00
+      Card (Empty)      0.00
+      Card (Debit)     -8.00
+      Card (Visa)     -12.00
+      Card (Spare)      0.00
+      Left to pay       0.00
+
+    The old routine demanded nothing more.
+
+    Overcharged: 0 of 1 basket, by 0.00 in all.
+
+    """
+
+  expect_report("--card-minimum 5.00", json.encode(sales), expected)
+}
+
+test "a card can reach the minimum on the old receipt alone" with scenarios {
+  sales: List<Basket> = [
+    Basket {
+      id: "4007",
+      items: [
+        goods("Milk", "dairy", 2),
+        goods("Bread", "bakery", 2),
+        goods("Soap", "household", 4.02),
+      ],
+      vouchers: [balance("Grocery", 2, ["dairy", "bakery"]), balance("Dairy", 2, ["dairy"])],
+      cards: [card("Visa", 50)],
+      cash: 5,
+    },
+    Basket { id: "4008", items: [goods("Gum", "sweets", 1.20)], cards: [card("Visa", 50)] },
+  ]
+
+  expected = """
+    Basket 4007
+
+    Old receipt
+      Milk                        2.00
+      Bread                       2.00
+      Soap                        4.02
+      Total                       8.02
+      Voucher 1 (Grocery)        -2.00
+        for Milk           2.00
+      Voucher 2 (Dairy)           0.00
+        unused             2.00
+      Card (Visa)                -6.02
+      Cash rounding               0.00
+      Cash                       -5.00
+      Change                      5.00
+      Left to pay                 0.00
+
+    New receipt
+      Milk                        2.00
+      Bread                       2.00
+      Soap                        4.02
+      Total                       8.02
+      Voucher 1 (Grocery)        -2.00
+        for Bread          2.00
+      Voucher 2 (Dairy)          -2.00
+        for Milk           2.00
+      Card (Visa)                 0.00
+        minimum charge     5.00
+      Cash rounding              -0.02
+      Cash                       -5.00
+      Change                      1.00
+      Left to pay                 0.00
+
+    The old routine demanded 2.02 more.
+      Voucher 1 (Grocery) spent 2.00 on Milk, which other vouchers could pay. It now spends 2.00 on Bread instead.
+      Voucher 2 (Dairy) had 2.00 to spare once its goods were paid for. It now spends 2.00 on Milk instead.
+      Its vouchers paid 2.00 less, which cash rounding made 2.02.
+
+    Overcharged: 1 of 2 baskets, by 2.02 in all.
+
+    """
+
+  expect_report("--card-minimum 5.00 --overcharged", json.encode(sales), expected)
+}
+
+test "vouchers don't hold back to help a card reach the minimum" with scenarios {
+  sales: List<Basket> = [
+    Basket {
+      id: "4009",
+      items: [goods("Cheese", "dairy", 3), goods("Batteries", "household", 4)],
+      vouchers: [balance("Benefit card", 10, ["dairy"]), paper("Dairy", 3, ["dairy"])],
+      cards: [card("Visa", 50)],
+    },
+  ]
+
+  expected = """
+    Basket 4009
+
+    Old receipt
+      Cheese                            3.00
+      Batteries                         4.00
+      Total                             7.00
+      Voucher 1 (Benefit card)         -3.00
+        for Cheese               3.00
+        unused                   7.00
+      Voucher 2 (Dairy)                 0.00
+        lost                     3.00
+      Card (Visa)                       0.00
+        minimum charge           5.00
+      Left to pay                       4.00
+
+    New receipt
+      Cheese                            3.00
+      Batteries                         4.00
+      Total                             7.00
+      Voucher 1 (Benefit card)          0.00
+        unused                  10.00
+      Voucher 2 (Dairy)                -3.00
+        for Cheese               3.00
+      Card (Visa)                       0.00
+        minimum charge           5.00
+      Left to pay                       4.00
+
+    The old routine demanded nothing more.
+      Voucher 1 (Benefit card) spent 3.00 on Cheese, which other vouchers could pay.
+      Voucher 2 (Dairy) had 3.00 to spare once its goods were paid for. It now spends 3.00 on Cheese instead.
+    The old routine wasted 3.00 of voucher value.
+
+    Overcharged: 0 of 1 basket, by 0.00 in all.
+    Voucher value wasted: 1 of 1 basket, 3.00 in all.
+
+    """
+
+  expect_report("--card-minimum 5.00", json.encode(sales), expected)
+}
+
+test "the minimum can be any multiple of the coin that's named" with scenarios {
+  sales: List<Basket> = [
+    Basket {
+      id: "4010",
+      items: [goods("Tea", "drinks", 2.51)],
+      cards: [card("Visa", 50)],
+      cash: 3,
+    },
+  ]
+
+  expected = """
+    Basket 4010
+
+    Old receipt
+      Tea                      2.51
+      Total                    2.51
+      Card (Visa)              0.00
+        minimum charge  2.52
+      Cash rounding            0.00
+      Cash                    -3.00
+      Change                   0.49
+      Left to pay              0.00
+
+    New receipt
+      Tea                      2.51
+      Total                    2.51
+      Card (Visa)              0.00
+        minimum charge  2.52
+      Cash rounding            0.00
+      Cash                    -3.00
+      Change                   0.49
+      Left to pay              0.00
+
+    The old routine demanded nothing more.
+
+    Overcharged: 0 of 1 basket, by 0.00 in all.
+
+    """
+
+  expect_report("--card-minimum 2.52 --coin 0.01", json.encode(sales), expected)
+}
+
+test "a minimum of 0.00 lets a card pay a cent" with scenarios {
+  sales: List<Basket> = [
+    Basket { id: "4011", items: [goods("Mint", "sweets", 0.01)], cards: [card("Visa", 50)] },
+  ]
+
+  expected = """
+    Basket 4011
+
+    Old receipt
+      Mint            0.01
+      Total           0.01
+      Card (Visa)    -0.01
+      Left to pay     0.00
+
+    New receipt
+      Mint            0.01
+      Total           0.01
+      Card (Visa)    -0.01
+      Left to pay     0.00
+
+    The old routine demanded nothing more.
+
+    Overcharged: 0 of 1 basket, by 0.00 in all.
+
+    """
+
+  expect_report("--card-minimum 0", json.encode(sales), expected)
+}
