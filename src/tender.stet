@@ -117,6 +117,8 @@ pub fn charge_cards(due: Amount, cards: [Card], minimum: Amount, cash: Cash) -> 
 
   limits = cards.map(card => card.limit)
   scanned = charge_in_turn(due, limits, minimum)
+  if minimum == 0 { return scanned }  // Every order gives the same total.
+
   order = List.filled_by(limits.size, at => at).sorted_by(at => -limits[at].units)
   ranked = charge_by_rank(due, order.map(at => limits[at]), minimum, cash)
   if ranked.sum() == scanned.sum() { return scanned }

@@ -92,3 +92,20 @@ expect_refusal 'basket 0: the same id is at positions 1 and 100000 in the file'
 crowded_basket 10000 1000 nested |
   sed 's/]}]$/,{"name": "Meal", "value": 1, "covers": ["9"], "excludes": ["ITEM 9999"]}]}]/' > in
 expect_refusal 'Voucher 1001 (Meal) excludes "ITEM 9999", but an item has "Item 9999"'
+
+# Prints one basket that comes to $1, with 100,000 cards whose limits are 6.00 and then as many of 5.00.
+many_cards() {
+  awk -v price="$1" 'BEGIN {
+    printf "[{\"id\": \"1\", \"items\": [{\"name\": \"Van\", \"category\": \"0\", \"price\": %s}],", price
+    printf "\"cards\": ["
+    for (i = 0; i < 200000; i++) {
+      printf "%s{\"name\": \"Visa\", \"limit\": %d}", (i ? "," : ""), (i < 100000 ? 6 : 5)
+    }
+    print "]}]"
+  }'
+}
+
+# The order scanned strands 0.01, and the search has to go past five of the higher limits.
+many_cards 600000.01 > in
+timeout 20 "$PROGRAM" --card-minimum 5 in > out
+test "$(awk '/Left to pay/ { printf "%s ", $NF }' out)" = '0.00 0.00 '
