@@ -6,7 +6,7 @@ import ./old_register { OldRegister, TotalTooLarge }
 import ./optimum
 import ./paper
 import ./pricing { are_lines_for }
-import ./receipt { Receipt, cost, loss }
+import ./receipt { Receipt, cost, due_after, loss }
 import ./tender { Cash, CashPayment, Coin, are_charged_in_turn, is_taken_correctly }
 import ./thrift { Thrift }
 
@@ -36,12 +36,17 @@ spec fn is_paid_with(receipt: Receipt, sale: Basket, coin: Coin) -> Bool {
 }
 
 // Cards pay what the vouchers leave, and cash pays what the cards leave.
-spec fn takes_cards_then_cash(receipt: Receipt, sale: Basket, coin: Coin, minimum: Amount) -> Bool {
-  due = receipt.allocation.lines.sum(line => line.amount.units)
-    - paid_in_all(receipt.allocation.shares)
+spec fn takes_cards_then_cash(receipt: Receipt, sale: Basket, cash: Cash, minimum: Amount) -> Bool {
+  due = due_after(receipt.allocation)
   charged = receipt.charges.sum(charge => charge.units)
+  limits = tender.limits_of(sale.cards)
   receipt.card_minimum == minimum
-    and is_taken_correctly(receipt.cash, due - charged, coin)
+    and tender.are_within_bounds(receipt.charges, limits, minimum)
+    and charged == tender.card_total(due, sale.cards, minimum, cash)
+    and is_taken_correctly(receipt.cash, due - charged, cash.coin)
+    and (if charged == due - tender.owed_after(due, limits, minimum) {
+      tender.follow_the_order(receipt.charges, due, limits, minimum)
+    })
     and if minimum == 0 {
       are_charged_in_turn(receipt.charges, due, sale.cards)
         and charged == min(due, sale.cards.sum(card => card.limit.units))
@@ -106,8 +111,9 @@ pub fn Comparison.of(sale: Basket, coin: Coin, card_minimum: Amount = 0) -> Comp
   }
 
   claim if succeeds {
-    takes_cards_then_cash(result.old_receipt, sale, coin, card_minimum)
-      and takes_cards_then_cash(result.new_receipt, sale, coin, card_minimum)
+    cash_given = Cash { amount: sale.cash, coin }
+    takes_cards_then_cash(result.old_receipt, sale, cash_given, card_minimum)
+      and takes_cards_then_cash(result.new_receipt, sale, cash_given, card_minimum)
   }
 
   claim if succeeds {
@@ -150,11 +156,18 @@ pub fn Comparison.of(sale: Basket, coin: Coin, card_minimum: Amount = 0) -> Comp
     thrift.nothing_loses_less(chosen, shares)
   }
 
-  Comparison {
-    evidence: proof_only(chosen),
-    old_receipt: Receipt(scanned, :canceled, sale.cards, cash, card_minimum),
-    new_receipt: Receipt(matched.allocation, :handed_back, sale.cards, cash, card_minimum),
-  }
+  old_receipt = Receipt(scanned, :canceled, sale.cards, cash, card_minimum)
+  new_receipt = Receipt(matched.allocation, :handed_back, sale.cards, cash, card_minimum)
+  proof tender.owing_less_costs_no_more(
+    due_after(new_receipt.allocation),
+    due_after(old_receipt.allocation),
+    sale.cards,
+    card_minimum,
+    cash,
+    new_receipt.cash,
+    old_receipt.cash,
+  )
+  Comparison { evidence: proof_only(chosen), old_receipt, new_receipt }
 }
 
 // How much less the vouchers paid under the old routine.
@@ -222,8 +235,10 @@ pub fn order_is_ignored(a: Basket, b: Basket, coin: Coin, card_minimum: Amount) 
   proof optimum.order_is_ignored(first.evidence.best, second.evidence.best)
   prove one.allocation.lines.sum(line => line.amount.units)
     == other.allocation.lines.sum(line => line.amount.units)
+  proof tender.order_is_ignored(a.cards, b.cards)
   prove one.charges.sum(charge => charge.units) == other.charges.sum(charge => charge.units)
-  prove one.cash == other.cash
+  spec owed = due_after(one.allocation) - one.charges.sum(charge => charge.units)
+  proof tender.cash_is_taken_one_way(one.cash, other.cash, owed, coin)
   proof thrift.order_is_ignored(first.evidence, second.evidence)
   proof_only(
     one.cash == other.cash

@@ -35,6 +35,11 @@ pub spec fn cost(receipt: Receipt) -> Int {
     + receipt.cash.left_to_pay.units
 }
 
+// The cents that the vouchers leave.
+pub spec fn due_after(paid: Allocation) -> Int {
+  paid.lines.sum(line => line.amount.units) - paid_in_all(paid.shares)
+}
+
 // Cards pay what the vouchers leave, and cash pays what the cards leave.
 pub fn Receipt.new(
   take allocation: Allocation,
@@ -45,6 +50,11 @@ pub fn Receipt.new(
 ) -> Receipt {
   claim result.allocation == old allocation and result.cards == cards
   claim result.cash.handed_over == cash.amount and result.card_minimum == card_minimum
+
+  spec cents_due = due_after(old allocation)
+  spec charged = tender.card_total(cents_due, cards, card_minimum, cash)
+  claim result.charges.sum(charge => charge.units) == charged
+  claim tender.is_taken_correctly(result.cash, cents_due - charged, cash.coin)
 
   due = allocation.due()
   charges = tender.charge_cards(due, cards, card_minimum, cash)
@@ -60,6 +70,13 @@ pub fn Receipt.total(self) -> Amount {
 
 // For each card, whether it pays nothing though it has a limit and something is still owed.
 pub fn Receipt.passed_over(self) -> List<Bool> {
+  claim result.size == @cards.size and every at, card in @cards {
+    result[at]
+      == (@charges[at] == 0
+        and card.limit > 0
+        and @charges[..at].sum(charge => charge.units) < due_after(@allocation))
+  }
+
   var passed = List<Bool>(), owed = @allocation.due()
   for at, card in @cards {
     passed.push(@charges[at] == 0 and card.limit > 0 and owed > 0)
@@ -138,8 +155,15 @@ pub proof fn order_is_ignored(
   require is_permutation(a.allocation.vouchers, b.allocation.vouchers)
   require is_permutation(cards_a, cards_b)
 
-  claim Receipt(a.allocation, :handed_back, cards_a, cash, card_minimum).cash
-    == Receipt(b.allocation, :handed_back, cards_b, cash, card_minimum).cash
+  claim if Receipt.new(a.allocation, :handed_back, cards_a, cash, card_minimum) returns one
+      and Receipt.new(b.allocation, :handed_back, cards_b, cash, card_minimum) returns other {
+    one.cash == other.cash
+  }
 
   optimum.order_is_ignored(a, b)
+  tender.order_is_ignored(cards_a, cards_b)
+  spec due = due_after(a.allocation)
+  prove due == due_after(b.allocation)
+  prove tender.card_total(due, cards_a, card_minimum, cash)
+    == tender.card_total(due, cards_b, card_minimum, cash)
 }

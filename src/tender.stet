@@ -2,6 +2,8 @@
 import ./basket { Card }
 import ./money { Amount, Money }
 
+part proofs/tender
+
 // The smallest coin, which is what cash is rounded to.
 pub type Coin = Money where it > 0
 
@@ -26,6 +28,75 @@ pub spec fn are_charged_in_turn(charges: [Amount], due: Int, cards: [Card]) -> B
 pub spec fn are_within_bounds(charges: [Amount], limits: [Amount], minimum: Amount) -> Bool {
   charges.size == limits.size
     and every at, limit in limits { charges[at] == 0 or minimum <= charges[at] <= limit }
+}
+
+// What a card pays when its turn comes.
+pub spec fn charge_for(owed: Int, limit: Amount, minimum: Amount) -> Int {
+  if owed < minimum.units or limit < minimum { 0 } else { min(owed, limit.units) }
+}
+
+// What's still owed once each card has had its turn.
+pub spec fn owed_after(due: Int, limits: [Amount], minimum: Amount) -> Int {
+  claim if due >= 0 { 0 <= result <= due }
+
+  last = limits.last() else return due
+  owed = owed_after(due, limits[..limits.size - 1], minimum)
+  owed - charge_for(owed, last, minimum)
+}
+
+pub spec fn follow_the_order(
+  charges: [Amount],
+  due: Int,
+  limits: [Amount],
+  minimum: Amount,
+) -> Bool {
+  charges.size == limits.size and every at, limit in limits {
+    charges[at].units == charge_for(owed_after(due, limits[..at], minimum), limit, minimum)
+  }
+}
+
+pub spec fn limits_of(cards: [Card]) -> [Amount] { cards.map(card => card.limit) }
+
+pub spec fn highest_first(limits: [Amount]) -> [Amount] { limits.sorted_by(limit => -limit.units) }
+
+// The cards after `first`, up to `last`, pay their limits, and `first` can pay the rest.
+pub spec fn run_pays_all(
+  due: Int,
+  limits: [Amount],
+  minimum: Amount,
+  first: Int,
+  last: Int,
+) -> Bool {
+  0 <= first <= last < limits.size
+    and limits[last] >= minimum
+    and minimum.units
+      <= due - (sum_before(limits, last + 1) - sum_before(limits, first + 1))
+      <= limits[first].units
+}
+
+pub spec fn sum_before(limits: [Amount], end: Int) -> Int {
+  if 0 <= end <= limits.size { limits[..end].sum(limit => limit.units) } else { 0 }
+}
+
+pub spec fn some_run_pays_all(due: Int, limits: [Amount], minimum: Amount) -> Bool {
+  any last in 0..limits.size {
+    any first in 0..=last { run_pays_all(due, limits, minimum, first, last) }
+  }
+}
+
+pub spec fn total_by_rank(due: Int, ranked: [Amount], minimum: Amount, cash: Cash) -> Int {
+  owed = owed_after(due, ranked, minimum)
+  if not is_enough(cash.amount, owed, cash.coin) and some_run_pays_all(due, ranked, minimum) {
+    due
+  } else {
+    due - owed
+  }
+}
+
+// What the cards pay in all.
+pub spec fn card_total(due: Int, cards: [Card], minimum: Amount, cash: Cash) -> Int {
+  if minimum == 0 { return min(due, cards.sum(card => card.limit.units)) }
+  total_by_rank(due, highest_first(limits_of(cards)), minimum, cash)
 }
 
 // A tie goes up.
@@ -55,10 +126,15 @@ pub spec fn is_taken_correctly(payment: CashPayment, owed: Int, coin: Coin) -> B
 // minimum.
 fn charge_in_turn(due: Amount, limits: [Amount], minimum: Amount) -> List<Amount> {
   claim are_within_bounds(result, limits, minimum)
-  claim result.sum(charge => charge.units) <= due.units
+  claim result.sum(charge => charge.units) == due.units - owed_after(due.units, limits, minimum)
+  claim follow_the_order(result, due.units, limits, minimum)
 
   var charges = List<Amount>(), owed = due
-  for limit in limits {
+  for at, limit in limits {
+    invariant owed.units == owed_after(due.units, limits[..at], minimum)
+    invariant charges.sum(charge => charge.units) == due.units - owed.units
+    invariant follow_the_order(charges, due.units, limits[..at], minimum)
+
     offer = min(owed, limit)
     charge: Amount = if offer < minimum { 0 } else { offer }
     charges.push(charge)
@@ -72,12 +148,32 @@ fn charge_in_turn(due: Amount, limits: [Amount], minimum: Amount) -> List<Amount
 // down. It's enough to try each run of neighbors, with the highest of them paying last: moving a
 // run down by one card can't take that last charge from below the minimum to above its limit.
 fn charge_in_full(due: Amount, limits: [Amount], minimum: Amount) -> List<Amount>? {
+  proved require due > 0 and is_falling(limits)
+
+  claim (result is not none) == some_run_pays_all(due.units, limits, minimum)
   claim if result is some(charges) {
     are_within_bounds(charges, limits, minimum) and charges.sum(charge => charge.units) == due.units
   }
 
   var charges = List<Amount>.filled(limits.size, 0), first = 0, owed: Money = due
   for at, limit in limits {
+    invariant 0 <= first <= at and owed > 0 and charges.size == limits.size
+    invariant every i in 0..limits.size {
+      charges[i] == if first <= i < at { limits[i] } else { 0 }
+    }
+
+    invariant every i in 0..at { limits[i] >= minimum }
+    invariant owed.units == due.units - charges.sum(charge => charge.units)
+    invariant owed.units == due.units - (sum_before(limits, at) - sum_before(limits, first))
+    invariant every start in 0..first {
+      due.units - (sum_before(limits, at) - sum_before(limits, start + 1)) < minimum.units
+    }
+
+    invariant every last in 0..at {
+      every start in 0..=last { not run_pays_all(due.units, limits, minimum, start, last) }
+    }
+
+    proof sums_grow(limits)
     if limit < minimum { return none }
     charges[at] = limit
     owed -= limit
@@ -85,6 +181,7 @@ fn charge_in_full(due: Amount, limits: [Amount], minimum: Amount) -> List<Amount
 
     owed += charges[first]
     if owed >= minimum {
+      prove run_pays_all(due.units, limits, minimum, first, at)
       charges[first] = owed
       return charges
     }
@@ -100,6 +197,11 @@ fn charge_in_full(due: Amount, limits: [Amount], minimum: Amount) -> List<Amount
 // Cash that would finish the sale is left to do so. Otherwise a cent more that's due could move the
 // sale from rounded cash to the cards and cost less, and the new receipt could be the dearer one.
 fn charge_by_rank(due: Amount, limits: [Amount], minimum: Amount, cash: Cash) -> List<Amount> {
+  proved require is_falling(limits)
+
+  claim are_within_bounds(result, limits, minimum)
+  claim result.sum(charge => charge.units) == total_by_rank(due.units, limits, minimum, cash)
+
   charges = charge_in_turn(due, limits, minimum)
   if pay_cash(due - charges.sum(), cash).left_to_pay == 0 { return charges }
   charge_in_full(due, limits, minimum) else charges
@@ -109,22 +211,33 @@ fn charge_by_rank(due: Amount, limits: [Amount], minimum: Amount, cash: Cash) ->
 // another doesn't, and what's left to pay mustn't depend on scanning. So the limits alone decide
 // the total, and the order scanned is kept whenever it gives that total.
 pub fn charge_cards(due: Amount, cards: [Card], minimum: Amount, cash: Cash) -> List<Amount> {
-  claim are_within_bounds(result, cards.map(card => card.limit), minimum)
-  claim if minimum == 0 {
-    result.sum(charge => charge.units) == min(due.units, cards.sum(card => card.limit.units))
-      and are_charged_in_turn(result, due.units, cards)
+  claim are_within_bounds(result, limits_of(cards), minimum)
+  claim result.sum(charge => charge.units) == card_total(due.units, cards, minimum, cash)
+  claim if minimum == 0 { are_charged_in_turn(result, due.units, cards) }
+  claim if due.units - owed_after(due.units, limits_of(cards), minimum)
+      == card_total(due.units, cards, minimum, cash) {
+    follow_the_order(result, due.units, limits_of(cards), minimum)
   }
 
   limits = cards.map(card => card.limit)
   scanned = charge_in_turn(due, limits, minimum)
+  proof without_a_minimum(due.units, cards)
   if minimum == 0 { return scanned }  // Every order gives the same total.
 
   order = List.filled_by(limits.size, at => at).sorted_by(at => -limits[at].units)
+  proof order_ranks_the_limits(order, limits)
   ranked = charge_by_rank(due, order.map(at => limits[at]), minimum, cash)
   if ranked.sum() == scanned.sum() { return scanned }
 
   var charges = List<Amount>.filled(limits.size, 0)
-  for rank, at in order { charges[at] = ranked[rank] }
+  for rank, at in order {
+    invariant are_within_bounds(charges, limits, minimum)
+    invariant every later in rank..order.size { charges[order[later]] == 0 }
+    invariant charges.sum(charge => charge.units) == ranked[..rank].sum(charge => charge.units)
+
+    charges[at] = ranked[rank]
+  }
+
   charges
 }
 
@@ -157,4 +270,42 @@ pub fn pay_cash(owed: Amount, cash: Cash) -> CashPayment {
   }
 
   CashPayment { handed_over: cash.amount, rounding, change: surplus - rounding, left_to_pay: 0 }
+}
+
+// The cards rank the same in any order of scanning, so they pay the same in all.
+pub proof fn order_is_ignored(a: [Card], b: [Card]) {
+  require is_permutation(a, b)
+
+  claim identical(highest_first(limits_of(a)), highest_first(limits_of(b)))
+
+  permutation_map(a, b, card => card.limit)
+  permutation_transitive(highest_first(limits_of(a)), limits_of(a), limits_of(b))
+  only_one_ranking(highest_first(limits_of(a)), limits_of(b))
+}
+
+// Cards and rounded cash never take more for a smaller sum.
+pub proof fn owing_less_costs_no_more(
+  less: Int,
+  more: Int,
+  cards: [Card],
+  minimum: Amount,
+  cash: Cash,
+  for_less: CashPayment,
+  for_more: CashPayment,
+) {
+  require 0 <= less <= more and minimum.units % cash.coin.units == 0
+  require for_less.handed_over == cash.amount and for_more.handed_over == cash.amount
+  require is_taken_correctly(for_less, less - card_total(less, cards, minimum, cash), cash.coin)
+  require is_taken_correctly(for_more, more - card_total(more, cards, minimum, cash), cash.coin)
+
+  claim less + for_less.rounding.units <= more + for_more.rounding.units
+
+  less_is_charged(less, more, highest_first(limits_of(cards)), minimum)
+}
+
+pub proof fn cash_is_taken_one_way(a: CashPayment, b: CashPayment, owed: Int, coin: Coin) {
+  require a.handed_over == b.handed_over
+  require is_taken_correctly(a, owed, coin) and is_taken_correctly(b, owed, coin)
+
+  claim a == b
 }

@@ -1,0 +1,82 @@
+part of tender
+
+spec fn is_falling(limits: [Amount]) -> Bool {
+  every later in 0..limits.size {
+    every earlier in 0..later { limits[earlier] >= limits[later] }
+  }
+}
+
+proof fn sums_grow(limits: [Amount]) {
+  claim every at, limit in limits {
+    sum_before(limits, at + 1) == sum_before(limits, at) + limit.units
+  }
+
+  claim every end in 0..=limits.size {
+    every start in 0..=end { sum_before(limits, start) <= sum_before(limits, end) }
+  }
+}
+
+proof fn limits_are_used_up(due: Int, cards: [Card], count: Int) {
+  require due >= 0 and 0 <= count <= cards.size
+
+  claim owed_after(due, limits_of(cards)[..count], 0)
+    == max(due - cards[..count].sum(card => card.limit.units), 0)
+
+  if count > 0 { limits_are_used_up(due, cards, count - 1) }
+}
+
+proof fn without_a_minimum(due: Int, cards: [Card]) {
+  require due >= 0
+
+  claim every count in 0..=cards.size {
+    owed_after(due, limits_of(cards)[..count], 0)
+      == max(due - cards[..count].sum(card => card.limit.units), 0)
+  } by {
+    limits_are_used_up(due, cards, count)
+  }
+
+  claim owed_after(due, limits_of(cards), 0)
+      == max(due - cards.sum(card => card.limit.units), 0) by {
+    limits_are_used_up(due, cards, cards.size)
+  }
+}
+
+proof fn only_one_ranking(ranked: [Amount], limits: [Amount]) {
+  require is_permutation(ranked, limits) and is_falling(ranked)
+
+  claim identical(ranked, highest_first(limits))
+
+  permutation_transitive(ranked, limits, highest_first(limits))
+  permutation_sorted(ranked, highest_first(limits), (a, b) => a > b)
+}
+
+proof fn order_ranks_the_limits(order: [Int], limits: [Amount]) {
+  require is_permutation(order, range_list(0, limits.size))
+  require order.size == limits.size and every at in order { 0 <= at < limits.size }
+  require is_falling(order.map(at => limits[at]))
+
+  claim identical(order.map(at => limits[at]), highest_first(limits))
+  claim every later in 0..order.size {
+    every earlier in 0..later { order[earlier] != order[later] }
+  }
+
+  permutation_distinct(order, range_list(0, limits.size), at => at)
+  permutation_map(order, range_list(0, limits.size), at => limits.get(at) else 0)
+  prove identical(range_list(0, limits.size).map(at => limits.get(at) else 0), limits)
+  prove identical(order.map(at => limits.get(at) else 0), order.map(at => limits[at]))
+  only_one_ranking(order.map(at => limits[at]), limits)
+}
+
+// In one order, cards pay the same of a smaller sum, or all of it, or stop short of the minimum
+// where they went on with the larger.
+proof fn less_is_charged(less: Int, more: Int, limits: [Amount], minimum: Amount) {
+  require 0 <= less <= more
+
+  spec owed = owed_after(less, limits, minimum)
+  spec gap = (more - owed_after(more, limits, minimum)) - (less - owed)
+  claim gap == 0 or (gap > 0 and owed == 0) or (owed < minimum.units <= gap)
+
+  if limits.size > 0 {
+    less_is_charged(less, more, limits[..limits.size - 1], minimum)
+  }
+}
