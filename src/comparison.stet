@@ -136,6 +136,8 @@ pub fn Comparison.of(sale: Basket, coin: Coin, card_minimum: Amount = 0) -> Comp
   chosen = paper.allocate(scanned)
   matched = chosen.best
   proof optimum.nothing_pays_more(matched, scanned.shares)
+
+  // What rules out the old routine's paying more rules out every other way too.
   prove every shares: List<Share> {
     if is_allowed(lines, sale.vouchers, shares) {
       paid_in_all(shares) <= paid_in_all(matched.allocation.shares)

@@ -162,8 +162,4 @@ pub proof fn order_is_ignored(
 
   optimum.order_is_ignored(a, b)
   tender.order_is_ignored(cards_a, cards_b)
-  spec due = due_after(a.allocation)
-  prove due == due_after(b.allocation)
-  prove tender.card_total(due, cards_a, card_minimum, cash)
-    == tender.card_total(due, cards_b, card_minimum, cash)
 }

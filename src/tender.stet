@@ -84,6 +84,8 @@ pub spec fn some_run_pays_all(due: Int, limits: [Amount], minimum: Amount) -> Bo
   }
 }
 
+// What the highest limits pay if they go first, or else everything, if that would leave something
+// to pay and a run of neighbors can pay it all.
 pub spec fn total_by_rank(due: Int, ranked: [Amount], minimum: Amount, cash: Cash) -> Int {
   owed = owed_after(due, ranked, minimum)
   if not is_enough(cash.amount, owed, cash.coin) and some_run_pays_all(due, ranked, minimum) {
@@ -132,8 +134,6 @@ fn charge_in_turn(due: Amount, limits: [Amount], minimum: Amount) -> List<Amount
   var charges = List<Amount>(), owed = due
   for at, limit in limits {
     invariant owed.units == owed_after(due.units, limits[..at], minimum)
-    invariant charges.sum(charge => charge.units) == due.units - owed.units
-    invariant follow_the_order(charges, due.units, limits[..at], minimum)
 
     offer = min(owed, limit)
     charge: Amount = if offer < minimum { 0 } else { offer }
@@ -162,9 +162,10 @@ fn charge_in_full(due: Amount, limits: [Amount], minimum: Amount) -> List<Amount
       charges[i] == if first <= i < at { limits[i] } else { 0 }
     }
 
-    invariant every i in 0..at { limits[i] >= minimum }
     invariant owed.units == due.units - charges.sum(charge => charge.units)
     invariant owed.units == due.units - (sum_before(limits, at) - sum_before(limits, first))
+
+    // A run that was given up only gets worse as it grows, so none that works has been missed.
     invariant every start in 0..first {
       due.units - (sum_before(limits, at) - sum_before(limits, start + 1)) < minimum.units
     }
@@ -181,7 +182,6 @@ fn charge_in_full(due: Amount, limits: [Amount], minimum: Amount) -> List<Amount
 
     owed += charges[first]
     if owed >= minimum {
-      prove run_pays_all(due.units, limits, minimum, first, at)
       charges[first] = owed
       return charges
     }

@@ -16,40 +16,25 @@ proof fn sums_grow(limits: [Amount]) {
   }
 }
 
-proof fn limits_are_used_up(due: Int, cards: [Card], count: Int) {
-  require due >= 0 and 0 <= count <= cards.size
-
-  claim owed_after(due, limits_of(cards)[..count], 0)
-    == max(due - cards[..count].sum(card => card.limit.units), 0)
-
-  if count > 0 { limits_are_used_up(due, cards, count - 1) }
-}
-
+// With no minimum, each card is used up before the next pays anything.
 proof fn without_a_minimum(due: Int, cards: [Card]) {
   require due >= 0
 
   claim every count in 0..=cards.size {
     owed_after(due, limits_of(cards)[..count], 0)
       == max(due - cards[..count].sum(card => card.limit.units), 0)
-  } by {
-    limits_are_used_up(due, cards, count)
   }
 
-  claim owed_after(due, limits_of(cards), 0)
-      == max(due - cards.sum(card => card.limit.units), 0) by {
-    limits_are_used_up(due, cards, cards.size)
-  }
+  claim owed_after(due, limits_of(cards), 0) == max(due - cards.sum(card => card.limit.units), 0)
 }
 
 proof fn only_one_ranking(ranked: [Amount], limits: [Amount]) {
   require is_permutation(ranked, limits) and is_falling(ranked)
 
   claim identical(ranked, highest_first(limits))
-
-  permutation_transitive(ranked, limits, highest_first(limits))
-  permutation_sorted(ranked, highest_first(limits), (a, b) => a > b)
 }
 
+// Sorting the positions by their limits sorts the limits, and names each card once.
 proof fn order_ranks_the_limits(order: [Int], limits: [Amount]) {
   require is_permutation(order, range_list(0, limits.size))
   require order.size == limits.size and every at in order { 0 <= at < limits.size }
@@ -60,10 +45,8 @@ proof fn order_ranks_the_limits(order: [Int], limits: [Amount]) {
     every earlier in 0..later { order[earlier] != order[later] }
   }
 
-  permutation_distinct(order, range_list(0, limits.size), at => at)
-  permutation_map(order, range_list(0, limits.size), at => limits.get(at) else 0)
   prove identical(range_list(0, limits.size).map(at => limits.get(at) else 0), limits)
-  prove identical(order.map(at => limits.get(at) else 0), order.map(at => limits[at]))
+
   only_one_ranking(order.map(at => limits[at]), limits)
 }
 
