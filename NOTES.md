@@ -25,7 +25,7 @@ Is this how the card minimum should give way to rule 3? Taken only in the order 
 - When vouchers are worth more than their goods, the order scanned may decide which is left over.
 - A voucher is paper or a balance. A basket may have 12 paper vouchers at most, counting any that are worth 0.00 or cover none of its goods.
 - What a balance doesn't spend is shown as unused. What paper doesn't spend is lost, except that the new receipt hands back whole a paper voucher that pays nothing. None of these is a payment, change or part of the overcharge.
-- Vouchers pay first, then cards in the order scanned, and then cash. A card's limit is how a sale is split: with 8.00 owed, a limit of 3.00 leaves 5.00 for cash.
+- Vouchers pay first, then cards, and then cash. With no minimum, cards pay in the order scanned. A card's limit is how a sale is split: with 8.00 owed, a limit of 3.00 leaves 5.00 for cash.
 - A card that would be charged less than the minimum is passed over. No card or voucher holds back to help another reach it: with 12.00 owed and a minimum of 5.00, two limits of 8.00 leave 4.00.
 - With a minimum, the cards pay in all what they would if the highest limit went first. But if that leaves something to pay after cash, and another order pays everything, they pay everything. They're taken in the order scanned whenever that gives this total, and otherwise in the order that does.
 - A card that pays nothing has a `minimum charge` row unless its limit is 0.00, or the vouchers and the cards above it on the receipt leave nothing owed.

@@ -6,9 +6,10 @@ Building needs a C compiler. Keep the folder main.foreign beside the program.
 
     stet build
     tmp/main examples/baskets.json
+    tmp/main --card-minimum 5.00 examples/baskets.json
     tmp/main --overcharged --coin 0.10 < examples/baskets.json
 
-`--overcharged` shows only the baskets where the old routine demanded more, or wasted voucher value. `--coin` is the smallest coin, which is 0.05 by default. The second run ends like this:
+`--overcharged` shows only the baskets where the old routine demanded more, or wasted voucher value. `--coin` is the smallest coin, which is 0.05 by default. `--card-minimum` is the least that a card may be charged. The last run ends like this:
 
     The old routine demanded 2.00 more.
       Voucher 1 (Grocery) spent 2.00 on Milk x2, which other vouchers could pay. It now spends 2.00 on Bread instead.
@@ -17,6 +18,17 @@ Building needs a C compiler. Keep the folder main.foreign beside the program.
     Overcharged: 1 of 3 baskets, by 2.00 in all.
 
 It exits with 0 whether or not anyone was overcharged, 1 for a mistake in the input, 2 for a wrong option or a file that can't be read, and 3 if output was lost.
+
+### A minimum charge for cards
+With `--card-minimum AMOUNT`, every card on both receipts is charged at least that much, or nothing. It's 0.00 by default, can't be negative, and has to be a multiple of the smallest coin. A card that would be charged less is passed over, and what it would have paid is left for the other cards, and then for cash. Vouchers are spent just as before.
+
+      Coffee                  3.22
+      Total                   3.22
+      Card (Visa)             0.00
+        minimum charge  5.00
+      Left to pay             3.22
+
+What's left to pay never depends on the order of scanning, so cards can't always be taken in that order. With 8.00 owed and a minimum of 5.00, charging a card its limit of 5.00 would leave 3.00 that no card may pay. If another card can pay all 8.00, it does, whichever was scanned first. NOTES.md has the rule in full.
 
 ## Input
 The input is a JSON list of baskets, as in [examples/baskets.json](examples/baskets.json). Lists are in the order scanned, and amounts have at most two decimal places.
@@ -53,7 +65,10 @@ The proofs start from baskets that have been read, and stop at the figures of th
 
 **Proved,** of both receipts
 - Payments, less change and adjusted for cash rounding, plus anything left to pay, equal the total exactly.
-- Each card in turn pays what the vouchers and earlier cards leave, up to its limit.
+- Each card is charged nothing, or from the minimum up to its limit.
+- With no minimum, each card in turn pays what the vouchers and earlier cards leave, up to its limit.
+- With a minimum, the cards pay in all what they would if the highest limit went first, or else everything. Whenever the order scanned gives that total, each pays in turn, or is passed over if it would pay less than the minimum.
+- A card is marked as passed over just when it pays nothing, though its limit is above 0.00 and the vouchers and earlier cards leave something owed.
 - If cash is handed over and covers the rest, rounded to the nearest coin with a tie going up, the register keeps just that and nothing is left to pay. Otherwise there's no rounding and no change.
 - The cash that's kept and the change are whole numbers of coins, and change is never more than the cash handed over.
 - Every cent of each voucher is exactly one of paid, unused, lost or handed back. A balance loses nothing. Paper is handed back, whole, just when it pays nothing on the new receipt.
@@ -75,12 +90,14 @@ The proofs start from baskets that have been read, and stop at the figures of th
 **Only tested**
 - That the checks always pass. The matching and the prices are compared with slow models on generated input.
 - That a tie between sets of paper goes to the first scanned, that the new receipt then moves as little voucher value as it can, and that without paper no voucher pays less than it did. The claims alone allow any matching that pays the most, loses the least and spares the balances. Small baskets with paper are compared with every way of spending their vouchers.
+- That no order of the cards leaves less to pay, and that their charges are always those of some order. Up to five cards are compared with a slow model, in every order.
+- That the card minimum changes nothing that a voucher pays, keeps or loses. The code that spends vouchers isn't given it, and generated baskets are printed with and without one.
 - That the C module spends vouchers in the order scanned, against a slow model, and when it calls a total too large, on examples.
 - Printing. Generated baskets' receipts are read back, and each row is compared with the basket and the proved figures. The command is also run on shuffled baskets, and has to print the same totals on the new receipt.
 - The explanations. On generated baskets, the amounts that they name have to turn the old receipt's rows into the new one's, and add up, with cash rounding, to the overcharge.
 - Which spellings are alike, that a harmless near miss isn't refused, and that the message names a near miss that matters. Generated baskets are compared with a model that has its own table of spellings.
 - The positions that are reported for a repeated id.
-- Reading the input, choosing the baskets to show, and the summary, which refuses overcharges or waste that add up to too much.
+- Reading the options and the input, choosing the baskets to show, and the summary, which refuses overcharges or waste that add up to too much.
 
 100,000 baskets of 8 items take about 3 seconds and 350 MB. One basket's time and memory grow with its items times its vouchers: 10,000 items and 1,000 vouchers take up to 650 MB, and about a second in ten categories, or 7 seconds in a hundred.
 
