@@ -28,7 +28,7 @@ With `--card-minimum AMOUNT`, every card on both receipts is charged at least th
         minimum charge  5.00
       Left to pay             3.22
 
-What's left to pay never depends on the order of scanning, so cards can't always be taken in that order. With 8.00 owed and a minimum of 5.00, charging a card its limit of 5.00 would leave 3.00 that no card may pay. If another card can pay all 8.00, it does, whichever was scanned first. NOTES.md has the rule in full.
+What's left to pay on the new receipt never depends on the order of scanning, so cards can't always be taken in that order. With 8.00 owed and a minimum of 5.00, charging a card its limit of 5.00 would leave 3.00 that no card may pay. If another card can pay all 8.00, it does, whichever was scanned first. The register does this on both receipts, and even when cash would have covered the 3.00. So a card that could have paid the minimum may pay nothing, and still have the `minimum charge` row. NOTES.md has the rule in full.
 
 ## Input
 The input is a JSON list of baskets, as in [examples/baskets.json](examples/baskets.json). Lists are in the order scanned, and amounts have at most two decimal places.
@@ -67,8 +67,9 @@ The proofs start from baskets that have been read, and stop at the figures of th
 - Payments, less change and adjusted for cash rounding, plus anything left to pay, equal the total exactly.
 - Each card is charged nothing, or from the minimum up to its limit.
 - With no minimum, each card in turn pays what the vouchers and earlier cards leave, up to its limit.
-- With a minimum, the cards pay in all what they would if the highest limit went first, or else everything. Whenever the order scanned gives that total, each pays in turn, or is passed over if it would pay less than the minimum.
-- A card is marked as passed over just when it pays nothing, though its limit is above 0.00 and the vouchers and earlier cards leave something owed.
+- With a minimum, the cards together pay what they would if the highest limit went first. If that leaves something to pay after cash, they may pay everything instead.
+- If the order scanned gives that same total, it's kept: each card pays in turn, or is passed over if it would pay less than the minimum. Otherwise, which cards pay is only tested.
+- A card is marked `minimum charge` just when it pays nothing, its limit is above 0.00, and the vouchers and the cards above it leave something owed. That doesn't always mean that it would have paid less than the minimum.
 - If cash is handed over and covers the rest, rounded to the nearest coin with a tie going up, the register keeps just that and nothing is left to pay. Otherwise there's no rounding and no change.
 - The cash that's kept and the change are whole numbers of coins, and change is never more than the cash handed over.
 - Every cent of each voucher is exactly one of paid, unused, lost or handed back. A balance loses nothing. Paper is handed back, whole, just when it pays nothing on the new receipt.
@@ -83,7 +84,8 @@ The proofs start from baskets that have been read, and stop at the figures of th
 **Checked on every basket.** The matching, the choice of paper and the C module aren't proved. Their answers go through checks, and the command stops without printing a receipt if one fails. It's proved that, for answers that pass:
 - Both receipts have one line for each of the basket's items, with its name, category and quantity, at the price that the rule in NOTES.md gives. So a change to the C module's prices has to be made in src/pricing.stet too.
 - On either receipt, no voucher pays for an item of the basket that it excludes or doesn't cover, or pays more than its value, and no item is overpaid.
-- No other use of the vouchers pays more than the new receipt's does, and the new receipt never costs the customer more than the old one. The overcharge is exactly the difference.
+- No other use of the vouchers pays more than the new receipt's does.
+- The new receipt never costs the customer more than the old one, counting cards, cash and what's left to pay together. The overcharge is exactly the difference. With a card minimum, the new receipt can still take more cash, or leave more to pay.
 - No other use of the vouchers that pays as much loses less, and none that loses the same takes less from the balances. The new receipt never loses more than the old one.
 - On the new receipt, the customer's cost, the amount left to pay, the rounding, the change, the total lost and the total that balances pay are the same in whatever order the basket's items, vouchers and cards were scanned.
 
@@ -97,7 +99,7 @@ The proofs start from baskets that have been read, and stop at the figures of th
 - The explanations. On generated baskets, the amounts that they name have to turn the old receipt's rows into the new one's, and add up, with cash rounding, to the overcharge.
 - Which spellings are alike, that a harmless near miss isn't refused, and that the message names a near miss that matters. Generated baskets are compared with a model that has its own table of spellings.
 - The positions that are reported for a repeated id.
-- Reading the options and the input, choosing the baskets to show, and the summary, which refuses overcharges or waste that add up to too much.
+- Reading the options and the input, applying the coin and the minimum that were given, choosing the baskets to show, and the summary, which refuses overcharges or waste that add up to too much.
 
 100,000 baskets of 8 items take about 3 seconds and 350 MB. One basket's time and memory grow with its items times its vouchers: 10,000 items and 1,000 vouchers take up to 650 MB, and about a second in ten categories, or 7 seconds in a hundred.
 
