@@ -1104,3 +1104,226 @@ test "a minimum of 0.00 lets a card pay a cent" with scenarios {
 
   expect_report("--card-minimum 0", json.encode(sales), expected)
 }
+
+test "a card that could have paid the minimum says that other cards went first" with scenarios {
+  sales: List<Basket> = [
+    Basket {
+      id: "1",
+      items: [goods("Charger", "electronics", 42)],
+      cards: [card("Gift A", 20), card("Gift B", 20), card("Visa", 100)],
+    },
+  ]
+
+  expected = """
+    Basket 1
+
+    Old receipt
+      Charger                      42.00
+      Total                        42.00
+      Card (Gift A)                 0.00
+        other cards went first
+      Card (Gift B)                 0.00
+        other cards went first
+      Card (Visa)                 -42.00
+      Left to pay                   0.00
+
+    New receipt
+      Charger                      42.00
+      Total                        42.00
+      Card (Gift A)                 0.00
+        other cards went first
+      Card (Gift B)                 0.00
+        other cards went first
+      Card (Visa)                 -42.00
+      Left to pay                   0.00
+
+    The old routine demanded nothing more.
+
+    Overcharged: 0 of 1 basket, by 0.00 in all.
+
+    """
+
+  expect_report("--card-minimum 5.00", json.encode(sales), expected)
+}
+
+test "the minimum is the reason only if the cards above leave less than it" with scenarios {
+  items = [goods("Umbrella", "household", 12)]
+  sales: List<Basket> = [
+    Basket { id: "2", items, cards: [card("Gift", 6), card("Visa", 10)], cash: 5 },
+    Basket { id: "3", items, cards: [card("Gift", 8), card("Visa", 8)], cash: 5 },
+  ]
+
+  expected = """
+    Basket 2
+
+    Old receipt
+      Umbrella                     12.00
+      Total                        12.00
+      Card (Gift)                   0.00
+        other cards went first
+      Card (Visa)                 -10.00
+      Cash rounding                 0.00
+      Cash                         -5.00
+      Change                        3.00
+      Left to pay                   0.00
+
+    New receipt
+      Umbrella                     12.00
+      Total                        12.00
+      Card (Gift)                   0.00
+        other cards went first
+      Card (Visa)                 -10.00
+      Cash rounding                 0.00
+      Cash                         -5.00
+      Change                        3.00
+      Left to pay                   0.00
+
+    The old routine demanded nothing more.
+
+    Basket 3
+
+    Old receipt
+      Umbrella                12.00
+      Total                   12.00
+      Card (Gift)             -8.00
+      Card (Visa)              0.00
+        minimum charge  5.00
+      Cash rounding            0.00
+      Cash                    -5.00
+      Change                   1.00
+      Left to pay              0.00
+
+    New receipt
+      Umbrella                12.00
+      Total                   12.00
+      Card (Gift)             -8.00
+      Card (Visa)              0.00
+        minimum charge  5.00
+      Cash rounding            0.00
+      Cash                    -5.00
+      Change                   1.00
+      Left to pay              0.00
+
+    The old routine demanded nothing more.
+
+    Overcharged: 0 of 2 baskets, by 0.00 in all.
+
+    """
+
+  expect_report("--card-minimum 5.00", json.encode(sales), expected)
+}
+
+test "a limit of exactly the minimum meets it" with scenarios {
+  sales: List<Basket> = [
+    Basket {
+      id: "4",
+      items: [goods("Batteries", "household", 8)],
+      cards: [
+        card("Empty", 0),
+        card("Gift A", 4.99),
+        card("Gift B", 5),
+        card("Visa", 50),
+        card("Gift C", 4),
+      ],
+    },
+  ]
+
+  expected = """
+    Basket 4
+
+    Old receipt
+      Batteries                        8.00
+      Total                            8.00
+      Card (Empty)                     0.00
+      Card (Gift A)                    0.00
+        minimum charge          5.00
+      Card (Gift B)                    0.00
+        other cards went first
+      Card (Visa)                     -8.00
+      Card (Gift C)                    0.00
+      Left to pay                      0.00
+
+    New receipt
+      Batteries                        8.00
+      Total                            8.00
+      Card (Empty)                     0.00
+      Card (Gift A)                    0.00
+        minimum charge          5.00
+      Card (Gift B)                    0.00
+        other cards went first
+      Card (Visa)                     -8.00
+      Card (Gift C)                    0.00
+      Left to pay                      0.00
+
+    The old routine demanded nothing more.
+
+    Overcharged: 0 of 1 basket, by 0.00 in all.
+
+    """
+
+  expect_report("--card-minimum 5.00", json.encode(sales), expected)
+}
+
+test "each receipt has its own reason for a card" with scenarios {
+  sales: List<Basket> = [
+    Basket {
+      id: "5",
+      items: [
+        goods("Milk", "dairy", 2),
+        goods("Bread", "bakery", 2),
+        goods("Soap", "household", 4),
+      ],
+      vouchers: [balance("Grocery", 2, ["dairy", "bakery"]), balance("Dairy", 2, ["dairy"])],
+      cards: [card("Gift", 5), card("Visa", 50)],
+      cash: 5,
+    },
+  ]
+
+  expected = """
+    Basket 5
+
+    Old receipt
+      Milk                             2.00
+      Bread                            2.00
+      Soap                             4.00
+      Total                            8.00
+      Voucher 1 (Grocery)             -2.00
+        for Milk                2.00
+      Voucher 2 (Dairy)                0.00
+        unused                  2.00
+      Card (Gift)                      0.00
+        other cards went first
+      Card (Visa)                     -6.00
+      Cash rounding                    0.00
+      Cash                            -5.00
+      Change                           5.00
+      Left to pay                      0.00
+
+    New receipt
+      Milk                             2.00
+      Bread                            2.00
+      Soap                             4.00
+      Total                            8.00
+      Voucher 1 (Grocery)             -2.00
+        for Bread               2.00
+      Voucher 2 (Dairy)               -2.00
+        for Milk                2.00
+      Card (Gift)                      0.00
+        minimum charge          5.00
+      Card (Visa)                      0.00
+        minimum charge          5.00
+      Cash rounding                    0.00
+      Cash                            -5.00
+      Change                           1.00
+      Left to pay                      0.00
+
+    The old routine demanded 2.00 more.
+      Voucher 1 (Grocery) spent 2.00 on Milk, which other vouchers could pay. It now spends 2.00 on Bread instead.
+      Voucher 2 (Dairy) had 2.00 to spare once its goods were paid for. It now spends 2.00 on Milk instead.
+
+    Overcharged: 1 of 1 basket, by 2.00 in all.
+
+    """
+
+  expect_report("--card-minimum 5.00", json.encode(sales), expected)
+}
