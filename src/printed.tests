@@ -19,6 +19,7 @@ pub data PrintedReceipt {
   vouchers: List<PrintedVoucher> = [],
   cards: List<Row> = [],
   minimums: List<(Size, Money)> = [],  // each `minimum charge` row, and which card it's beneath
+  others_first: List<Size> = [],  // the cards that have `other cards went first` beneath them
   rounding: Money = 0,
   cash: Money = 0,
   change: Money = 0,
@@ -47,6 +48,11 @@ pub fn PrintedReceipt.used_up(self) -> Money {
 }
 
 fn PrintedReceipt.add(edit self, line: Str) {
+  if line == "    other cards went first" {
+    @others_first.push(@cards.size - 1)
+    return
+  }
+
   (padded, some(last)) = line.cut_last(' ') else panic("a row ends with an amount")
   label = padded.trim()
   amount = read_amount(last)

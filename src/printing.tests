@@ -139,16 +139,29 @@ fn check_against_receipt(paper: PrintedReceipt, receipt: Receipt, sale: Basket) 
 }
 
 fn check_cards(paper: PrintedReceipt, sale: Basket, minimum: Amount) {
-  var owed = paper.total - paper.vouchers.sum(shown => shown.paid), expected = List<(Size, Money)>()
+  var owed = paper.total - paper.vouchers.sum(shown => shown.paid)
+  var minimums = List<(Size, Money)>(), others_first = List<Size>()
   for at, card in sale.cards {
     charge = paper.cards[at].amount
     expect charge == 0 or minimum <= charge <= card.limit
-    if charge == 0 and min(owed, card.limit) > 0 { expected.push((at, minimum)) }
+    if charge == 0 and min(owed, card.limit) > 0 {
+      if card.limit >= minimum and owed >= minimum {
+        others_first.push(at)
+      } else {
+        minimums.push((at, minimum))
+      }
+    }
+
     owed -= charge
   }
 
-  expect paper.minimums == expected
-  if minimum == 0 { expect paper.minimums.is_empty() }
+  expect paper.minimums == minimums and paper.others_first == others_first
+  if minimum == 0 {
+    expect paper.minimums.is_empty() and paper.others_first.is_empty()
+  }
+
+  // A card that was scanned later really did go first.
+  for at in paper.others_first { expect paper.cards[at + 1..].any(row => row.amount > 0) }
 }
 
 // Returns the old receipt and the new one.
@@ -199,4 +212,23 @@ test "each row is right with a card minimum, which changes no voucher's rows" {
   }
 
   expect passed_over >= 100 and charged >= 100
+}
+
+test "the reason under a card is true, for any three small limits" {
+  var others_first = 0
+  for due in 0..=10 {
+    for number in 0..7 * 7 * 7 {
+      limits = [number / 49, number / 7 % 7, number % 7]
+      sale = Basket {
+        id: "7",
+        items: [Item { name: "Soap", category: "household", price: Money.units(due) }],
+        cards: limits.map(cents => Card { name: "Visa", limit: Money.units(cents) }),
+      }
+
+      (_, new_paper) = check_rows(sale, 0.01, 0.03)
+      others_first += new_paper.others_first.size
+    }
+  }
+
+  expect others_first >= 100
 }

@@ -77,6 +77,12 @@ pub fn Receipt.passed_over(self) -> List<Bool> {
         and @charges[..at].sum(charge => charge.units) < due_after(@allocation))
   }
 
+  // The minimum is never blamed where a card's limit and what's still owed both reach it.
+  claim every at, card in @cards {
+    owed = due_after(@allocation) - @charges[..at].sum(charge => charge.units)
+    if card.limit >= @card_minimum and owed >= @card_minimum.units { not result[at] }
+  }
+
   var passed = List<Bool>(), owed = @allocation.due()
   for at, card in @cards {
     passed.push(@charges[at] == 0 and card.limit > 0 and owed > 0)
