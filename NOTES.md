@@ -18,6 +18,7 @@ Is this how the card minimum should give way to rule 3? Taken only in the order 
 12. On the new receipt, neither the total lost nor the total that my balances pay depends on the order of scanning.
 13. Each of my cards is charged either nothing, or an amount from the minimum up to its limit.
 14. The minimum never changes what any of my vouchers pays, keeps or loses.
+15. `minimum charge` never stands under a card whose limit, and what's still owed at its row, both reach the minimum.
 
 ## Other rules
 - A line's discount comes off first, and tax is added to the rest. Each is rounded once for the whole line, with half a cent going up.
@@ -28,7 +29,6 @@ Is this how the card minimum should give way to rule 3? Taken only in the order 
 - Vouchers pay first, then cards, and then cash. With no minimum, cards pay in the order scanned. A card's limit is how a sale is split: with 8.00 owed, a limit of 3.00 leaves 5.00 for cash.
 - A card that would be charged less than the minimum is passed over. No card or voucher holds back to help another reach it: with 12.00 owed and a minimum of 5.00, two limits of 8.00 leave 4.00.
 - With a minimum, the cards pay in all what they would if the highest limit went first. But if that leaves something to pay after cash, and another order pays everything, they pay everything. They're taken in the order scanned whenever that gives this total, and otherwise in the order that does.
-- A card that pays nothing has a `minimum charge` row unless its limit is 0.00, or the vouchers and the cards above it on the receipt leave nothing owed.
 - Both receipts take cards and cash by the same rule, so any difference between them comes from the vouchers.
 - The smallest coin is 0.05 unless another is named, and a tie in cash rounding goes up.
 - Only cash that finishes the sale is rounded. If there's none, or too little, what's left to pay is exact.

@@ -28,7 +28,20 @@ With `--card-minimum AMOUNT`, every card on both receipts is charged at least th
         minimum charge  5.00
       Left to pay             3.22
 
-What's left to pay on the new receipt never depends on the order of scanning, so cards can't always be taken in that order. With 8.00 owed and a minimum of 5.00, charging a card its limit of 5.00 would leave 3.00 that no card may pay. If another card can pay all 8.00, it does, whichever was scanned first. The register does this on both receipts, and even when cash would have covered the 3.00. So a card that could have paid the minimum may pay nothing, and still have the `minimum charge` row. NOTES.md has the rule in full.
+What's left to pay on the new receipt never depends on the order of scanning, so cards can't always be taken in that order. With 8.00 owed and a minimum of 5.00, charging a card its limit of 5.00 would leave 3.00 that no card may pay. If another card can pay all 8.00, it does, whichever was scanned first. The register does this on both receipts, and even when cash would have covered the 3.00. NOTES.md has the rule in full.
+
+The row under a card that pays nothing says why. Take the lesser of its limit and what the vouchers and the cards above it on the receipt leave owed. If that's 0.00, there's no row. If it's below the minimum, the row is `minimum charge`. Otherwise it's `other cards went first`:
+
+      Batteries                        8.00
+      Total                            8.00
+      Card (Gift A)                    0.00
+        minimum charge          5.00
+      Card (Gift B)                    0.00
+        other cards went first
+      Card (Visa)                     -8.00
+      Left to pay                      0.00
+
+Here the limits are 4.99, 5.00 and 50.00.
 
 ## Input
 The input is a JSON list of baskets, as in [examples/baskets.json](examples/baskets.json). Lists are in the order scanned, and amounts have at most two decimal places.
@@ -69,7 +82,7 @@ The proofs start from baskets that have been read, and stop at the figures of th
 - With no minimum, each card in turn pays what the vouchers and earlier cards leave, up to its limit.
 - With a minimum, the cards together pay what they would if the highest limit went first. If that leaves something to pay after cash, they may pay everything instead.
 - If the order scanned gives that same total, it's kept: each card pays in turn, or is passed over if it would pay less than the minimum. Otherwise, which cards pay is only tested.
-- A card is marked `minimum charge` just when it pays nothing, its limit is above 0.00, and the vouchers and the cards above it leave something owed. That doesn't always mean that it would have paid less than the minimum.
+- A card is given a reason just when it pays nothing, its limit is above 0.00, and the vouchers and the cards above it leave something owed. The reason is `other cards went first` if its limit and what's owed both reach the minimum, and `minimum charge` only if they don't.
 - If cash is handed over and covers the rest, rounded to the nearest coin with a tie going up, the register keeps just that and nothing is left to pay. Otherwise there's no rounding and no change.
 - The cash that's kept and the change are whole numbers of coins, and change is never more than the cash handed over.
 - Every cent of each voucher is exactly one of paid, unused, lost or handed back. A balance loses nothing. Paper is handed back, whole, just when it pays nothing on the new receipt.
@@ -93,6 +106,7 @@ The proofs start from baskets that have been read, and stop at the figures of th
 - That the checks always pass. The matching and the prices are compared with slow models on generated input.
 - That a tie between sets of paper goes to the first scanned, that the new receipt then moves as little voucher value as it can, and that without paper no voucher pays less than it did. The claims alone allow any matching that pays the most, loses the least and spares the balances. Small baskets with paper are compared with every way of spending their vouchers.
 - That no order of the cards leaves less to pay, and that their charges are always those of some order. Up to five cards are compared with a slow model, in every order.
+- That wherever a card has `other cards went first`, a card below it pays something.
 - That the card minimum changes nothing that a voucher pays, keeps or loses. The code that spends vouchers isn't given it, and generated baskets are printed with and without one.
 - That the C module spends vouchers in the order scanned, against a slow model, and when it calls a total too large, on examples.
 - Printing. Generated baskets' receipts are read back, and each row is compared with the basket and the proved figures. The command is also run on shuffled baskets, and has to print the same totals on the new receipt.

@@ -19,7 +19,7 @@ pub data PrintedReceipt {
   vouchers: List<PrintedVoucher> = [],
   cards: List<Row> = [],
   minimums: List<(Size, Money)> = [],  // each `minimum charge` row, and which card it's beneath
-  others_first: List<Size> = [],  // the cards that have `other cards went first` beneath them
+  others_first: List<Size> = [],       // the cards that have `other cards went first` beneath them
   rounding: Money = 0,
   cash: Money = 0,
   change: Money = 0,

@@ -63,7 +63,11 @@ fn receipt_rows(title: Str, receipt: Receipt, labels: [Text]) -> List<List<Text>
   passed_over = receipt.passed_over()
   for at, card in receipt.cards {
     rows.push(entry("Card ({card.name})", -receipt.charges[at]))
-    if passed_over[at] { rows.push(detail("minimum charge", receipt.card_minimum)) }
+    match passed_over[at] {
+      some(:below_minimum) => rows.push(detail("minimum charge", receipt.card_minimum))
+      some(:others_went_first) => rows.push(["    other cards went first"])
+      none => {}
+    }
   }
 
   cash = receipt.cash

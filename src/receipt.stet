@@ -40,6 +40,13 @@ pub spec fn due_after(paid: Allocation) -> Int {
   paid.lines.sum(line => line.amount.units) - paid_in_all(paid.shares)
 }
 
+// The cents that the vouchers and the cards above this one leave.
+spec fn owed_at_card(receipt: Receipt, at: Size) -> Int {
+  require at <= receipt.charges.size
+
+  due_after(receipt.allocation) - receipt.charges[..at].sum(charge => charge.units)
+}
+
 // Cards pay what the vouchers leave, and cash pays what the cards leave.
 pub fn Receipt.new(
   take allocation: Allocation,
@@ -68,28 +75,33 @@ pub fn Receipt.total(self) -> Amount {
   @allocation.lines.sum(line => line.amount)
 }
 
-// For each card, whether it pays nothing though it has a limit and something is still owed.
-pub fn Receipt.passed_over(self) -> List<Bool> {
+// Why a card pays nothing, though it has a limit and something is still owed.
+pub type PassedOver = below_minimum | others_went_first
+
+// For each card, why it was passed over, if it was.
+pub fn Receipt.passed_over(self) -> List<PassedOver?> {
   claim result.size == @cards.size and every at, card in @cards {
-    result[at]
-      == (@charges[at] == 0
-        and card.limit > 0
-        and @charges[..at].sum(charge => charge.units) < due_after(@allocation))
+    offer = min(card.limit.units, owed_at_card(self, at))
+    (result[at] is not none) == (@charges[at] == 0 and offer > 0)
+      and if result[at] is some(:others_went_first) { offer >= @card_minimum.units }
   }
 
   // The minimum is never blamed where a card's limit and what's still owed both reach it.
   claim every at, card in @cards {
-    owed = due_after(@allocation) - @charges[..at].sum(charge => charge.units)
-    if card.limit >= @card_minimum and owed >= @card_minimum.units { not result[at] }
+    if card.limit >= @card_minimum and owed_at_card(self, at) >= @card_minimum.units {
+      result[at] is not some(:below_minimum)
+    }
   }
 
-  var passed = List<Bool>(), owed = @allocation.due()
+  var reasons = List<PassedOver?>(), owed = @allocation.due()
   for at, card in @cards {
-    passed.push(@charges[at] == 0 and card.limit > 0 and owed > 0)
+    offer = min(card.limit, owed)
+    reason: PassedOver = if offer < @card_minimum { :below_minimum } else { :others_went_first }
+    reasons.push(if @charges[at] == 0 and offer > 0 { reason } else { none })
     owed -= @charges[at]
   }
 
-  passed
+  reasons
 }
 
 // What became of one voucher's value.
