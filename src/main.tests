@@ -1327,3 +1327,187 @@ test "each receipt has its own reason for a card" with scenarios {
 
   expect_report("--card-minimum 5.00", json.encode(sales), expected)
 }
+
+// A `Ham Roll` from the deli, and one from the bakery that has this name.
+fn two_rolls(id: Str, name: Str) -> Basket {
+  Basket {
+    id,
+    items: [goods("Ham Roll", "deli", 2), goods(name, "bakery", 2)],
+    vouchers: [balance("Meal", 2, ["deli", "bakery"]), balance("Deli", 2, ["deli"])],
+  }
+}
+
+test "goods that differ by a space or a character that can't be seen are numbered" with scenarios {
+  name = each("Ham\u{a0}Roll", "Ham Roll\u{200b}", "\u{feff}Ham Roll")
+  expected = """
+    Basket 6
+
+    Old receipt
+      Item 1 (Ham Roll)               2.00
+      Item 2 ({name})               2.00
+      Total                           4.00
+      Voucher 1 (Meal)               -2.00
+        for Item 1 (Ham Roll)  2.00
+      Voucher 2 (Deli)                0.00
+        unused                 2.00
+      Left to pay                     2.00
+
+    New receipt
+      Item 1 (Ham Roll)               2.00
+      Item 2 ({name})               2.00
+      Total                           4.00
+      Voucher 1 (Meal)               -2.00
+        for Item 2 ({name})  2.00
+      Voucher 2 (Deli)               -2.00
+        for Item 1 (Ham Roll)  2.00
+      Left to pay                     0.00
+
+    The old routine demanded 2.00 more.
+      Voucher 1 (Meal) spent 2.00 on Item 1 (Ham Roll), which other vouchers could pay. It now spends 2.00 on Item 2 ({name}) instead.
+      Voucher 2 (Deli) had 2.00 to spare once its goods were paid for. It now spends 2.00 on Item 1 (Ham Roll) instead.
+
+    Overcharged: 1 of 1 basket, by 2.00 in all.
+
+    """
+
+  expect_report("", json.encode([two_rolls("6", name)]), expected)
+}
+
+test "labels read the same whatever their case or spacing, and with their quantities"
+    with scenarios {
+  sales: List<Basket> = [
+    Basket {
+      id: "9",
+      items: [
+        goods("Ham Roll", "deli", 2),
+        goods("Tea", "drinks", 1.50),
+        goods("ham  roll", "deli", 3),
+      ],
+      cash: 10,
+    },
+    Basket {
+      id: "10",
+      items: [
+        Item { ..goods("Yogurt", "dairy", 1), quantity: 4 },
+        goods("Yogurt\u{a0}x4", "dairy", 3.50),
+      ],
+      cash: 10,
+    },
+  ]
+
+  expected = """
+    Basket 9
+
+    Old receipt
+      Item 1 (Ham Roll)       2.00
+      Item 2 (Tea)            1.50
+      Item 3 (ham  roll)      3.00
+      Total                   6.50
+      Cash rounding           0.00
+      Cash                  -10.00
+      Change                  3.50
+      Left to pay             0.00
+
+    New receipt
+      Item 1 (Ham Roll)       2.00
+      Item 2 (Tea)            1.50
+      Item 3 (ham  roll)      3.00
+      Total                   6.50
+      Cash rounding           0.00
+      Cash                  -10.00
+      Change                  3.50
+      Left to pay             0.00
+
+    The old routine demanded nothing more.
+
+    Basket 10
+
+    Old receipt
+      Item 1 (Yogurt x4)      4.00
+      Item 2 (Yogurt\u{a0}x4)      3.50
+      Total                   7.50
+      Cash rounding           0.00
+      Cash                  -10.00
+      Change                  2.50
+      Left to pay             0.00
+
+    New receipt
+      Item 1 (Yogurt x4)      4.00
+      Item 2 (Yogurt\u{a0}x4)      3.50
+      Total                   7.50
+      Cash rounding           0.00
+      Cash                  -10.00
+      Change                  2.50
+      Left to pay             0.00
+
+    The old routine demanded nothing more.
+
+    Overcharged: 0 of 2 baskets, by 0.00 in all.
+
+    """
+
+  expect_report("", json.encode(sales), expected)
+}
+
+test "a missing space can be seen, and the same goods twice need no numbers" with scenarios {
+  roll = goods("Ham\u{a0}Roll", "deli", 2)
+  sales: List<Basket> = [
+    two_rolls("11", "HamRoll"),
+    Basket { id: "12", items: [roll, roll], cash: 5 },
+  ]
+
+  expected = """
+    Basket 11
+
+    Old receipt
+      Ham Roll                 2.00
+      HamRoll                  2.00
+      Total                    4.00
+      Voucher 1 (Meal)        -2.00
+        for Ham Roll    2.00
+      Voucher 2 (Deli)         0.00
+        unused          2.00
+      Left to pay              2.00
+
+    New receipt
+      Ham Roll                 2.00
+      HamRoll                  2.00
+      Total                    4.00
+      Voucher 1 (Meal)        -2.00
+        for HamRoll     2.00
+      Voucher 2 (Deli)        -2.00
+        for Ham Roll    2.00
+      Left to pay              0.00
+
+    The old routine demanded 2.00 more.
+      Voucher 1 (Meal) spent 2.00 on Ham Roll, which other vouchers could pay. It now spends 2.00 on HamRoll instead.
+      Voucher 2 (Deli) had 2.00 to spare once its goods were paid for. It now spends 2.00 on Ham Roll instead.
+
+    Basket 12
+
+    Old receipt
+      Ham\u{a0}Roll          2.00
+      Ham\u{a0}Roll          2.00
+      Total             4.00
+      Cash rounding     0.00
+      Cash             -5.00
+      Change            1.00
+      Left to pay       0.00
+
+    New receipt
+      Ham\u{a0}Roll          2.00
+      Ham\u{a0}Roll          2.00
+      Total             4.00
+      Cash rounding     0.00
+      Cash             -5.00
+      Change            1.00
+      Left to pay       0.00
+
+    The old routine demanded nothing more.
+
+    Overcharged: 1 of 2 baskets, by 2.00 in all.
+
+    """
+
+  expect_report("", json.encode(sales), expected)
+}
