@@ -19,6 +19,7 @@ Is this how the card minimum should give way to rule 3? Taken only in the order 
 13. Each of my cards is charged either nothing, or an amount from the minimum up to its limit.
 14. The minimum never changes what any of my vouchers pays, keeps or loses.
 15. `minimum charge` never stands under a card whose limit, and what's still owed at its row, both reach the minimum.
+16. Two different goods in my basket never have labels that read the same.
 
 ## Other rules
 - A line's discount comes off first, and tax is added to the rest. Each is rounded once for the whole line, with half a cent going up.
@@ -42,7 +43,8 @@ Is this how the card minimum should give way to rule 3? Taken only in the order 
 - A basket is overcharged if it cost more after cash rounding, counting what's left to pay. A difference that rounding hides is explained, but isn't counted.
 - A receipt uses up what its vouchers pay plus what they lose. A basket's waste is how much more the old receipt uses up than the new, if it does, so no cent counts as both waste and overcharge. Cash rounding doesn't change it.
 - An explanation leaves out "It now spends ... instead." for a voucher that takes on nothing new, and ends with the waste if there is any.
-- If two different goods in a basket would read the same, such as a `Roll` in each of two categories, its receipts and explanation number every line, as in `Item 2 (Roll)`. Otherwise an explanation adds together lines that have the same name, category and quantity.
-- Case is ignored in full, so `Weißbier` and `WEISSBIER` are alike. It follows Unicode's default rules, so Turkish `Rakı` and `RAKI` aren't, nor are `İçki` and `içki`. Whitespace includes tabs and no-break spaces, but not characters of no width.
+- Labels are compared as they're printed. A tab or any other control character in a name prints as U+FFFD, so it doesn't read as a space.
+- Unless a basket's lines are numbered, an explanation adds together those that have the same name, category and quantity.
+- Case is ignored in full, so `Weißbier` and `WEISSBIER` are alike. It follows Unicode's default rules, so Turkish `Rakı` and `RAKI` aren't, nor are `İçki` and `içki`. For a near miss, whitespace includes tabs and no-break spaces, but not characters of no width.
 - One mistake in the input, such as an unknown field, refuses the whole file, and no receipt is printed. A repeated id is reported before anything that's wrong with a basket's spellings, cash, paper vouchers or total.
 - A total, or a line before its discount, that doesn't fit in a 64-bit count of cents is refused. So is a file whose overcharges, or whose waste, add up to more than that.

@@ -73,6 +73,11 @@ A near miss that changes nothing is allowed, such as one on goods that the vouch
 
 That has limits. `excludes` holds item names and not categories, so excluding `drinks` doesn't exclude `Beer`. A real misspelling, such as `Bear`, or `Rose` for `Rosé`, can't be noticed. Nor can Turkish `Rakı` for `RAKI`, since case follows Unicode's default rules.
 
+### Goods that read the same
+Goods are different if their names or categories differ at all. If two different goods in a basket would read the same, such as a `Roll` in each of two categories, its receipts and explanation number every line, as in `Item 2 (Roll)`.
+
+Take each line's label as it's printed, with its quantity. Leave out the characters that Unicode calls default ignorable, and take each run of whitespace as one space. Labels that are then *alike*, as above, read the same. So `Ham Roll` reads the same with a no-break space, with two spaces or in lower case, and `HamRoll` doesn't. None of this changes how a name is printed.
+
 ## What's proved, and what isn't
 The proofs start from baskets that have been read, and stop at the figures of their receipts, before they're printed. They don't rule out a stop with no receipt.
 
@@ -110,6 +115,7 @@ The proofs start from baskets that have been read, and stop at the figures of th
 - That the card minimum changes nothing that a voucher pays, keeps or loses. The code that spends vouchers isn't given it, and generated baskets are printed with and without one.
 - That the C module spends vouchers in the order scanned, against a slow model, and when it calls a total too large, on examples.
 - Printing. Generated baskets' receipts are read back, and each row is compared with the basket and the proved figures. The command is also run on shuffled baskets, and has to print the same totals on the new receipt.
+- That different goods never have labels that read the same, and that lines are numbered only for that. Generated names are compared with a model that has its own table of what a reader sees, and every default ignorable character and kind of whitespace is tried.
 - The explanations. On generated baskets, the amounts that they name have to turn the old receipt's rows into the new one's, and add up, with cash rounding, to the overcharge.
 - Which spellings are alike, that a harmless near miss isn't refused, and that the message names a near miss that matters. Generated baskets are compared with a model that has its own table of spellings.
 - The positions that are reported for a repeated id.

@@ -17,19 +17,30 @@ fn plain_label(line: Line) -> Text {
   if line.quantity == 1 { line.name } else { "{line.name} x{line.quantity}" }
 }
 
+// Labels read the same if they have the same key. Invisible characters go first, since one can
+// split a run of whitespace, or come between a letter and its accent.
+fn reading_key(label: Str) -> Text {
+  var visible = ""
+  for c in displayed(label).chars {
+    if not unicode.is_default_ignorable(c) { visible.push_char(c) }
+  }
+
+  unicode.name_key(unicode.words(visible).join(" "))
+}
+
 // Whether a reader could take two different goods for the same, such as a Roll in each of two
 // categories, or four of Yogurt and a pack named "Yogurt x4".
 fn has_lookalikes(lines: [Line]) -> Bool {
   var first_seen = Map<Text, Size>()
   for at, line in lines {
-    first = lines[first_seen.get_or_insert(unicode.name_key(displayed(plain_label(line))), at)]
+    first = lines[first_seen.get_or_insert(reading_key(plain_label(line)), at)]
     if first.name != line.name or first.category != line.category { return true }
   }
 
   false
 }
 
-// Lines have the same label only if they're the same goods. If any need a number for that, they all
+// Labels read the same only if they're of the same goods. If any need a number for that, they all
 // get one, so that no name can be mistaken for a numbered label.
 pub fn line_labels(lines: [Line]) -> List<Text> {
   if not has_lookalikes(lines) { return lines.map(line => plain_label(line)) }
