@@ -98,6 +98,7 @@ The proofs start from baskets that have been read, and stop at the figures of th
 - There's no report, and so no receipt, if any basket has a near miss that changes whether a voucher may pay for an item.
 - The search for one finds it just when the basket has one, in whatever order its items and vouchers were scanned. Which spellings are alike is left to Stet's `unicode.name_key`.
 - There's no report, and so no summary, if two baskets have the same id. The check of ids refuses no other file.
+- The search for different goods that read the same finds some just when the basket has them, wherever they were scanned. Which labels read the same, and numbering them, are only tested.
 
 **Checked on every basket.** The matching, the choice of paper and the C module aren't proved. Their answers go through checks, and the command stops without printing a receipt if one fails. It's proved that, for answers that pass:
 - Both receipts have one line for each of the basket's items, with its name, category and quantity, at the price that the rule in NOTES.md gives. So a change to the C module's prices has to be made in src/pricing.stet too.

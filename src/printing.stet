@@ -28,11 +28,30 @@ fn reading_key(label: Str) -> Text {
   unicode.name_key(unicode.words(visible).join(" "))
 }
 
+spec fn are_lookalikes(a: Line, b: Line) -> Bool {
+  reading_key(plain_label(a)) == reading_key(plain_label(b))
+    and (a.name != b.name or a.category != b.category)
+}
+
 // Whether a reader could take two different goods for the same, such as a Roll in each of two
 // categories, or four of Yogurt and a pack named "Yogurt x4".
 fn has_lookalikes(lines: [Line]) -> Bool {
+  claim result == any a in lines {
+    any b in lines { are_lookalikes(a, b) }
+  }
+
   var first_seen = Map<Text, Size>()
   for at, line in lines {
+    invariant every key, position in first_seen {
+      position < at and reading_key(plain_label(lines[position])) == key
+    }
+
+    invariant every earlier in lines[..at] {
+      first_seen.get(reading_key(plain_label(earlier))) is some(position)
+        and lines[position].name == earlier.name
+        and lines[position].category == earlier.category
+    }
+
     first = lines[first_seen.get_or_insert(reading_key(plain_label(line)), at)]
     if first.name != line.name or first.category != line.category { return true }
   }
