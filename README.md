@@ -78,6 +78,10 @@ Goods are different if their names or categories differ at all. If two different
 
 Take each line's label as it's printed, with its quantity. Leave out the characters that Unicode calls default ignorable, and take each run of whitespace as one space. Labels that are then *alike*, as above, read the same. So `Ham Roll` reads the same with a no-break space, with two spaces or in lower case, and `HamRoll` doesn't. None of this changes how a name is printed.
 
+That has limits too:
+- Letters of different alphabets that look the same, such as a Latin and a Cyrillic `o`, don't count as reading the same.
+- The rule is only for numbering. Spellings that differ by inner whitespace or an invisible character aren't a near miss, so such an exclusion doesn't apply, and nothing warns of it. Ids that differ in that way, or by a space at the end, are different sales.
+
 ## What's proved, and what isn't
 The proofs start from baskets that have been read, and stop at the figures of their receipts, before they're printed. They don't rule out a stop with no receipt.
 

@@ -265,6 +265,16 @@ test "a near miss that decides nothing is taken as it is" with scenarios {
   })
 }
 
+test "an exclusion that only reads the same as an item doesn't apply" with scenarios {
+  name = each("Red  Ale", "Red\u{a0}Ale", "Red Ale\u{200b}", "Red Ale\u{200f}")
+  with_tool(() => {
+    ran = run_command("", input: json.encode([meal("2006", name, "drinks", "drinks", ["Red Ale"])]))
+    expect ran.exit_code == 0 and ran.stderr == ""
+    (old_paper, new_paper) = printed.read_receipts(ran.stdout)
+    expect old_paper.vouchers[0].paid == 4 and new_paper.vouchers[0].paid == 4
+  })
+}
+
 fn gum(id: Str) -> Basket {
   Basket { id, items: [Item { name: "Gum", category: "sweets", price: 1 }] }
 }
@@ -288,6 +298,10 @@ test "ids that differ at all are different sales" with scenarios {
   with_tool(() => {
     expect run_command("--overcharged", input: json.encode([gum("a7"), gum("A7")]))
       == CommandResult { stdout: "Overcharged: 0 of 2 baskets, by 0.00 in all.\n" }
+
+    ids = ["a 7", "a  7", "a\u{a0}7", "a 7\u{200e}", "a 7 "]
+    expect run_command("--overcharged", input: json.encode(ids.map(id => gum(id))))
+      == CommandResult { stdout: "Overcharged: 0 of 5 baskets, by 0.00 in all.\n" }
   })
 }
 

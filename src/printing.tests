@@ -315,6 +315,10 @@ fn are_numbered(name: Str, other: Str) -> Bool {
   line_labels([samples.line(name, "deli", 1), samples.line(other, "deli", 1)])[0] != name
 }
 
+test "letters of different alphabets don't read the same" {
+  expect not are_numbered("Cola", "\u{421}\u{43e}la")
+}
+
 fn chars_with(property: Str) -> List<Char> {
   var chars = List<Char>()
   for range in (unicode.property_ranges(property) else panic("it's a property")).chunks(2) {
