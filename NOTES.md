@@ -1,8 +1,5 @@
 # Notes
 
-## Open questions
-Is this how the card minimum should give way to rule 3? Taken only in the order scanned, it breaks that rule: with 8.00 owed and a minimum of 5.00, limits of 5.00 and then 50.00 leave 3.00 to pay, and the other way round they leave nothing. So where the order of cards matters, the register picks the order, as under "Other rules", and here the second card pays all 8.00. It does so even when cash would cover the difference, so that the cost, the rounding and the change still don't depend on scanning order.
-
 ## Rules that must always hold
 1. A voucher never pays for an item that it excludes or doesn't cover, and never pays more than it's worth.
 2. Change comes only out of the cash that I handed over, and never from a voucher or a card.
@@ -29,13 +26,14 @@ Is this how the card minimum should give way to rule 3? Taken only in the order 
 - What a balance doesn't spend is shown as unused. What paper doesn't spend is lost, except that the new receipt hands back whole a paper voucher that pays nothing. None of these is a payment, change or part of the overcharge.
 - Vouchers pay first, then cards, and then cash. With no minimum, cards pay in the order scanned. A card's limit is how a sale is split: with 8.00 owed, a limit of 3.00 leaves 5.00 for cash.
 - A card that would be charged less than the minimum is passed over. No card or voucher holds back to help another reach it: with 12.00 owed and a minimum of 5.00, two limits of 8.00 leave 4.00.
-- With a minimum, the cards pay in all what they would if the highest limit went first. But if that leaves something to pay after cash, and another order pays everything, they pay everything. They're taken in the order scanned whenever that gives this total, and otherwise in the order that does.
+- With a minimum, the cards pay in all what they would if the highest limit went first. But if that leaves something to pay after cash, and another order pays everything, they pay everything. They're taken in the order scanned whenever that gives this total, and otherwise in the order that does, even when cash would cover the difference.
+- The new receipt may leave a sum below the minimum where the old one finished the sale.
 - Both receipts take cards and cash by the same rule, so any difference between them comes from the vouchers.
 - The smallest coin is 0.05 unless another is named, and a tie in cash rounding goes up.
 - Only cash that finishes the sale is rounded. If there's none, or too little, what's left to pay is exact.
 - Cash has to be a multiple of the smallest coin.
 - The new receipt is chosen by these rules, each of which only settles ties in those before it. Without paper, no voucher pays less than it did.
-  1. Vouchers pay as much as they can, even if that takes a 10.00 paper voucher for 0.40 of goods.
+  1. Vouchers pay as much as they can, even if that takes a 10.00 paper voucher for 0.40 of goods, or they pay cents that cash rounding would have waived.
   2. As little as possible is lost.
   3. Paper pays as much as possible, sparing the balances.
   4. Between two sets of paper vouchers to take, the one wins that has the first scanned voucher that's in only one of them.
