@@ -126,6 +126,17 @@ The proofs start from baskets that have been read, and stop at the figures of th
 - The positions that are reported for a repeated id.
 - Reading the options and the input, applying the coin and the minimum that were given, choosing the baskets to show, and the summary, which refuses overcharges or waste that add up to too much.
 
-100,000 baskets of 8 items take about 3 seconds and 350 MB. One basket's time and memory grow with its items times its vouchers: 10,000 items and 1,000 vouchers take up to 650 MB, and about a second in ten categories, or 7 seconds in a hundred.
+## How long it takes
+One basket's time and memory grow with its items times its vouchers, and its time also with its categories and its paper. These are measurements and not limits, so a basket of another shape can take longer.
 
-A basket of 50 items, 12 paper vouchers and 3 balances takes under a tenth of a second. With 12 paper vouchers, 10,000 items and 1,000 vouchers took 2 to 5 seconds, and 200,000 items and 15 vouchers took 9 to 25.
+They're from three runs of `slow/timings.sh`, with the program from `stet build`, on Linux with four Intel Xeon cores. The items cost 0.50 to 20.00 and are shuffled. The vouchers are of uneven value, are worth about as much in all, and cover fewer and fewer of the categories.
+
+| Items | Categories | Vouchers | Seconds | With 12 on paper | Memory |
+|-:|-:|-:|-:|-:|-:|
+| 50 | 10 | 15 | 0.01 | 0.01 | 15 MB |
+| 1,000 | 100 | 100 | 0.1 | 1 | 15 MB |
+| 10,000 | 10 | 1,000 | 3 to 4 | 7 to 9 | 550 MB |
+| 10,000 | 100 | 1,000 | 15 to 19 | 35 to 42 | 550 MB |
+| 200,000 | 10 | 15 | 1 to 2 | 16 to 20 | 310 MB |
+
+A file of 100,000 such baskets, each with 8 items in 4 categories, 3 balances and 2 cards, took 6 to 9 seconds and 370 MB.
