@@ -135,6 +135,8 @@ pub fn Comparison.of(sale: Basket, coin: Coin, card_minimum: Amount = 0) -> Comp
   scanned = old_register.allocate(lines, sale.vouchers)
   chosen = paper.allocate(scanned)
   matched = chosen.best
+
+  // The old routine can't have paid more.
   proof optimum.nothing_pays_more(matched, scanned.shares)
 
   // What rules out the old routine's paying more rules out every other way too.

@@ -65,8 +65,10 @@ pub proof fn order_is_ignored(items_a: [Item], lines_a: [Line], items_b: [Item],
 
   claim is_permutation(lines_a, lines_b)
 
-  // Each line depends on its own item alone, so reordering the items only reorders the lines.
+  // Each line depends on its own item alone.
   lines_follow_from_items(lines_a, items_a)
   lines_follow_from_items(lines_b, items_b)
+
+  // So reordering the items only reorders the lines.
   permutation_map(items_a, items_b, item => line_for(item))
 }

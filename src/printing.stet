@@ -46,6 +46,7 @@ fn has_lookalikes(lines: [Line]) -> Bool {
       position < at and reading_key(plain_label(lines[position])) == key
     }
 
+    // So far, each line is the same goods as the first that reads like it.
     invariant every earlier in lines[..at] {
       first_seen.get(reading_key(plain_label(earlier))) is some(position)
         and lines[position].name == earlier.name

@@ -47,6 +47,7 @@ proof fn order_ranks_the_limits(order: [Int], limits: [Amount]) {
 
   prove identical(range_list(0, limits.size).map(at => limits.get(at) else 0), limits)
 
+  // The same limits can fall in only one way.
   only_one_ranking(order.map(at => limits[at]), limits)
 }
 
