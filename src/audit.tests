@@ -2,7 +2,7 @@ import random
 import ./basket { Item }
 import ./money { Amount }
 import ./printed
-import ./samples { dairy, grocery, on_paper }
+import ./samples { dairy, grocery, paper_dairy }
 
 // The old routine loses the whole dairy voucher.
 fn unlucky(id: Str, price: Amount) -> Basket {
@@ -68,7 +68,7 @@ test "the summary, and the baskets that are shown, agree with the printed receip
 
 // The old routine cancels all of this paper, which has nothing to pay for.
 fn wasteful(id: Str, values: [Amount]) -> Basket {
-  Basket { id, items: [], vouchers: values.map(value => on_paper(dairy(value))) }
+  Basket { id, items: [], vouchers: values.map(value => paper_dairy(value)) }
 }
 
 test "any paper adds the line on waste, even if its basket isn't shown" {
@@ -92,7 +92,7 @@ test "waste that adds up to too much is refused, in one basket or in several" {
 test "huge losses that both receipts have aren't waste" {
   most = Money.units(Int.max_value())
   bakery = Voucher { name: "Bakery", value: most, covers: ["bakery"], paper: true }
-  sale = Basket { ..lucky("a"), vouchers: [on_paper(dairy(most)), bakery, on_paper(dairy(0.01))] }
+  sale = Basket { ..lucky("a"), vouchers: [paper_dairy(most), bakery, paper_dairy(0.01)] }
   expect report([sale], 0.05, true).ends_with("wasted: 1 of 1 basket, 0.01 in all.\n")
 }
 

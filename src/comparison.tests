@@ -1,5 +1,5 @@
-import ./basket { Card, Item }
-import ./samples { dairy, grocery }
+import ./basket { Item }
+import ./samples { dairy, grocery, visa }
 
 // The grocery voucher goes to the milk, so the dairy voucher is lost under the old routine.
 fn sale(dairy_value: Amount, bread_price: Amount, cash: Amount) -> Basket {
@@ -39,7 +39,7 @@ test "cash that can't be made from coins is refused" {
 // cards.
 test "a card minimum doesn't make the new receipt the dearer one" {
   limits: [Amount; 2] = each([6.04, 10], [10, 6.04])
-  cards = limits.map(limit => Card { name: "Visa", limit })
+  cards = limits.map(limit => visa(limit))
   basket = Basket { ..sale(0.01, 11.04, cash: each(1.05, 5)), cards }
   compared = Comparison.of(basket, 0.05, 5)
   expect compared.voucher_shortfall() == 0.01 and compared.overcharge() == 0

@@ -5,10 +5,8 @@ import ./money { Money }
 import ./old_register
 import ./printed { PrintedReceipt, PrintedVoucher, Row, amount_for, read_amount }
 import ./printing
-import ./samples { DrawnBasket, Good, dairy, grocery }
+import ./samples { DrawnBasket, Good, dairy, grocery, item, paper_dairy }
 import ./tender { Coin }
-
-fn item(name: Str, category: Str, price: Amount) -> Item { Item { name, category, price } }
 
 fn explained(items: [Item], vouchers: [Voucher], cash: Amount = 0) -> List<Text> {
   explain(Comparison.of(Basket { id: "7", items, vouchers, cash }, 0.05))
@@ -315,7 +313,7 @@ test "whatever goods are called, different ones can be told apart, and are expla
 
 test "a voucher that takes on nothing new isn't said to spend anything instead" {
   lines = [samples.milk(3), samples.bread(4)]
-  vouchers = [grocery(80), samples.on_paper(dairy(3))]
+  vouchers = [grocery(80), paper_dairy(3)]
   scanned = old_register.allocate(lines, vouchers)
   expect voucher_reasons(scanned, matching.spend_paper_first(scanned, [true, true])) == [
     "Voucher 1 (Grocery) spent 3.00 on Milk, which other vouchers could pay.",

@@ -2,11 +2,11 @@
 import json
 import random
 import server/scenarios { CommandResult, run_command }
-import ./basket { Basket, Card, Item, Voucher }
+import ./basket { Basket, Item, Voucher }
 import ./comparison { Comparison }
-import ./money { Amount, Money }
+import ./money { Money }
 import ./printed { PrintedReceipt }
-import ./samples { DrawnBasket, dairy, on_paper }
+import ./samples { DrawnBasket, balance, card, dairy, item, paper, paper_dairy }
 
 fn with_tool(scene: fn()) { scenarios.run(main, autostart: false, scene) }
 
@@ -324,19 +324,9 @@ test "a basket may have 12 paper vouchers, beside any number of balances" with s
     expect_refusal([chocolates("3010", 13)], "basket 3010: {message}")
 
     // Even one that could pay nothing counts.
-    full.vouchers.push(on_paper(dairy(0)))
+    full.vouchers.push(paper_dairy(0))
     expect_refusal([gum("1"), full], "basket 3006: {message}")
   })
-}
-
-fn goods(name: Str, category: Str, price: Amount) -> Item { Item { name, category, price } }
-
-fn balance(name: Str, value: Amount, covers: List<Text>) -> Voucher {
-  Voucher { name, value, covers }
-}
-
-fn paper(name: Str, value: Amount, covers: List<Text>) -> Voucher {
-  on_paper(balance(name, value, covers))
 }
 
 fn expect_report(options: Str, input: Str, stdout: Str) {
@@ -348,7 +338,7 @@ fn expect_report(options: Str, input: Str, stdout: Str) {
 test "paper pays before a balance that was scanned first" with scenarios {
   sale = Basket {
     id: "3001",
-    items: [goods("Milk", "dairy", 3), goods("Bread", "bakery", 4)],
+    items: [item("Milk", "dairy", 3), item("Bread", "bakery", 4)],
     vouchers: [balance("Benefit", 80, ["dairy", "bakery"]), paper("Dairy", 3, ["dairy"])],
   }
 
@@ -394,7 +384,7 @@ test "paper pays before a balance that was scanned first" with scenarios {
 test "paper that's too large is handed back" with scenarios {
   sale = Basket {
     id: "3002",
-    items: [goods("Sandwich", "deli", 6)],
+    items: [item("Sandwich", "deli", 6)],
     vouchers: [paper("Meal", 5, ["deli"]), paper("Meal", 3, ["deli"]), paper("Meal", 3, ["deli"])],
   }
 
@@ -441,7 +431,7 @@ test "paper that's too large is handed back" with scenarios {
 test "a balance pays the rest, so that no paper is lost" with scenarios {
   sale = Basket {
     id: "3003",
-    items: [goods("Salad", "deli", 9.50)],
+    items: [item("Salad", "deli", 9.50)],
     vouchers: [
       paper("Meal", 8, ["deli"]),
       paper("Meal", 8, ["deli"]),
@@ -492,7 +482,7 @@ test "a balance pays the rest, so that no paper is lost" with scenarios {
 test "paper is taken for any goods at all, and gives no change" with scenarios {
   sale = Basket {
     id: "3004",
-    items: [goods("Juice", "drinks", 0.40), goods("Beer", "drinks", 2.73)],
+    items: [item("Juice", "drinks", 0.40), item("Beer", "drinks", 2.73)],
     vouchers: [
       Voucher { ..paper("Meal", 10, ["drinks"]), excludes: ["Beer"] },
       paper("Dairy", 2, ["dairy"]),
@@ -545,9 +535,9 @@ test "paper is taken for any goods at all, and gives no change" with scenarios {
 test "what counts as an overcharge isn't also waste" with scenarios {
   sale = Basket {
     id: "3005",
-    items: [Item { ..goods("Milk", "dairy", 1.50), quantity: 2 }, goods("Bread", "bakery", 4)],
+    items: [Item { ..item("Milk", "dairy", 1.50), quantity: 2 }, item("Bread", "bakery", 4)],
     vouchers: [paper("Grocery", 3, ["dairy", "bakery"]), paper("Dairy", 2, ["dairy"])],
-    cards: [Card { name: "Visa", limit: 20 }],
+    cards: [card("Visa", 20)],
   }
 
   expected = """
@@ -591,16 +581,16 @@ test "what counts as an overcharge isn't also waste" with scenarios {
 test "--overcharged shows waste too, and cash rounding doesn't change it" with scenarios {
   soup = Basket {
     id: "3007",
-    items: [goods("Soup", "deli", 4)],
+    items: [item("Soup", "deli", 4)],
     vouchers: [paper("Meal", 5, ["deli"]), balance("Benefit", 10, ["deli"])],
   }
 
   pennies = Basket {
     id: "3008",
     items: [
-      goods("Milk", "dairy", 0.03),
-      goods("Bread", "bakery", 0.04),
-      goods("Soap", "household", 1.01),
+      item("Milk", "dairy", 0.03),
+      item("Bread", "bakery", 0.04),
+      item("Soap", "household", 1.01),
     ],
     vouchers: [
       balance("Grocery", 0.03, ["dairy", "bakery"]),
@@ -756,18 +746,16 @@ test "with a card minimum, order doesn't change the new receipt's figures" with 
   })
 }
 
-fn card(name: Str, limit: Amount) -> Card { Card { name, limit } }
-
 test "a card pays from the minimum up, and otherwise cash does, or nothing" with scenarios {
   sales: List<Basket> = [
     Basket {
       id: "4001",
-      items: [goods("Sandwich", "deli", 4.99)],
+      items: [item("Sandwich", "deli", 4.99)],
       cards: [card("Visa", 50)],
       cash: 10,
     },
-    Basket { id: "4002", items: [goods("Salad", "deli", 5)], cards: [card("Visa", 50)] },
-    Basket { id: "4003", items: [goods("Coffee", "drinks", 3.22)], cards: [card("Visa", 50)] },
+    Basket { id: "4002", items: [item("Salad", "deli", 5)], cards: [card("Visa", 50)] },
+    Basket { id: "4003", items: [item("Coffee", "drinks", 3.22)], cards: [card("Visa", 50)] },
   ]
 
   expected = """
@@ -840,10 +828,10 @@ test "a card whose limit is below the minimum is passed over" with scenarios {
   sales: List<Basket> = [
     Basket {
       id: "4004",
-      items: [goods("Wine", "drinks", 12.40)],
+      items: [item("Wine", "drinks", 12.40)],
       cards: [card("Prepaid", 3), card("Visa", 50)],
     },
-    Basket { id: "4005", items: [goods("Pizza", "deli", 7.03)], cards: [card("Visa", 5)], cash: 5 },
+    Basket { id: "4005", items: [item("Pizza", "deli", 7.03)], cards: [card("Visa", 5)], cash: 5 },
   ]
 
   expected = """
@@ -900,7 +888,7 @@ test "a card that would have paid nothing anyway has no minimum's row" with scen
   sales: List<Basket> = [
     Basket {
       id: "4006",
-      items: [goods("Charcoal", "household", 20)],
+      items: [item("Charcoal", "household", 20)],
       cards: [card("Empty", 0), card("Debit", 8), card("Visa", 50), card("Spare", 50)],
     },
   ]
@@ -940,15 +928,15 @@ test "a card can reach the minimum on the old receipt alone" with scenarios {
     Basket {
       id: "4007",
       items: [
-        goods("Milk", "dairy", 2),
-        goods("Bread", "bakery", 2),
-        goods("Soap", "household", 4.02),
+        item("Milk", "dairy", 2),
+        item("Bread", "bakery", 2),
+        item("Soap", "household", 4.02),
       ],
       vouchers: [balance("Grocery", 2, ["dairy", "bakery"]), balance("Dairy", 2, ["dairy"])],
       cards: [card("Visa", 50)],
       cash: 5,
     },
-    Basket { id: "4008", items: [goods("Gum", "sweets", 1.20)], cards: [card("Visa", 50)] },
+    Basket { id: "4008", items: [item("Gum", "sweets", 1.20)], cards: [card("Visa", 50)] },
   ]
 
   expected = """
@@ -1001,7 +989,7 @@ test "vouchers don't hold back to help a card reach the minimum" with scenarios 
   sales: List<Basket> = [
     Basket {
       id: "4009",
-      items: [goods("Cheese", "dairy", 3), goods("Batteries", "household", 4)],
+      items: [item("Cheese", "dairy", 3), item("Batteries", "household", 4)],
       vouchers: [balance("Benefit card", 10, ["dairy"]), paper("Dairy", 3, ["dairy"])],
       cards: [card("Visa", 50)],
     },
@@ -1050,12 +1038,7 @@ test "vouchers don't hold back to help a card reach the minimum" with scenarios 
 
 test "the minimum can be any multiple of the coin that's named" with scenarios {
   sales: List<Basket> = [
-    Basket {
-      id: "4010",
-      items: [goods("Tea", "drinks", 2.51)],
-      cards: [card("Visa", 50)],
-      cash: 3,
-    },
+    Basket { id: "4010", items: [item("Tea", "drinks", 2.51)], cards: [card("Visa", 50)], cash: 3 },
   ]
 
   expected = """
@@ -1092,7 +1075,7 @@ test "the minimum can be any multiple of the coin that's named" with scenarios {
 
 test "a minimum of 0.00 lets a card pay a cent" with scenarios {
   sales: List<Basket> = [
-    Basket { id: "4011", items: [goods("Mint", "sweets", 0.01)], cards: [card("Visa", 50)] },
+    Basket { id: "4011", items: [item("Mint", "sweets", 0.01)], cards: [card("Visa", 50)] },
   ]
 
   expected = """
@@ -1123,7 +1106,7 @@ test "a card that could have paid the minimum says that other cards went first" 
   sales: List<Basket> = [
     Basket {
       id: "1",
-      items: [goods("Charger", "electronics", 42)],
+      items: [item("Charger", "electronics", 42)],
       cards: [card("Gift A", 20), card("Gift B", 20), card("Visa", 100)],
     },
   ]
@@ -1161,7 +1144,7 @@ test "a card that could have paid the minimum says that other cards went first" 
 }
 
 test "the minimum is the reason only if the cards above leave less than it" with scenarios {
-  items = [goods("Umbrella", "household", 12)]
+  items = [item("Umbrella", "household", 12)]
   sales: List<Basket> = [
     Basket { id: "2", items, cards: [card("Gift", 6), card("Visa", 10)], cash: 5 },
     Basket { id: "3", items, cards: [card("Gift", 8), card("Visa", 8)], cash: 5 },
@@ -1231,7 +1214,7 @@ test "a limit of exactly the minimum meets it" with scenarios {
   sales: List<Basket> = [
     Basket {
       id: "4",
-      items: [goods("Batteries", "household", 8)],
+      items: [item("Batteries", "household", 8)],
       cards: [
         card("Empty", 0),
         card("Gift A", 4.99),
@@ -1282,11 +1265,7 @@ test "each receipt has its own reason for a card" with scenarios {
   sales: List<Basket> = [
     Basket {
       id: "5",
-      items: [
-        goods("Milk", "dairy", 2),
-        goods("Bread", "bakery", 2),
-        goods("Soap", "household", 4),
-      ],
+      items: [item("Milk", "dairy", 2), item("Bread", "bakery", 2), item("Soap", "household", 4)],
       vouchers: [balance("Grocery", 2, ["dairy", "bakery"]), balance("Dairy", 2, ["dairy"])],
       cards: [card("Gift", 5), card("Visa", 50)],
       cash: 5,
@@ -1346,7 +1325,7 @@ test "each receipt has its own reason for a card" with scenarios {
 fn two_rolls(id: Str, name: Str) -> Basket {
   Basket {
     id,
-    items: [goods("Ham Roll", "deli", 2), goods(name, "bakery", 2)],
+    items: [item("Ham Roll", "deli", 2), item(name, "bakery", 2)],
     vouchers: [balance("Meal", 2, ["deli", "bakery"]), balance("Deli", 2, ["deli"])],
   }
 }
@@ -1393,17 +1372,17 @@ test "labels read the same whatever their case or spacing, and with their quanti
     Basket {
       id: "9",
       items: [
-        goods("Ham Roll", "deli", 2),
-        goods("Tea", "drinks", 1.50),
-        goods("ham  roll", "deli", 3),
+        item("Ham Roll", "deli", 2),
+        item("Tea", "drinks", 1.50),
+        item("ham  roll", "deli", 3),
       ],
       cash: 10,
     },
     Basket {
       id: "10",
       items: [
-        Item { ..goods("Yogurt", "dairy", 1), quantity: 4 },
-        goods("Yogurt\u{a0}x4", "dairy", 3.50),
+        Item { ..item("Yogurt", "dairy", 1), quantity: 4 },
+        item("Yogurt\u{a0}x4", "dairy", 3.50),
       ],
       cash: 10,
     },
@@ -1464,7 +1443,7 @@ test "labels read the same whatever their case or spacing, and with their quanti
 }
 
 test "a missing space can be seen, and the same goods twice need no numbers" with scenarios {
-  roll = goods("Ham\u{a0}Roll", "deli", 2)
+  roll = item("Ham\u{a0}Roll", "deli", 2)
   sales: List<Basket> = [
     two_rolls("11", "HamRoll"),
     Basket { id: "12", items: [roll, roll], cash: 5 },

@@ -1,7 +1,8 @@
 import random
 import ./old_register
 import ./samples {
-  DrawnLine, DrawnVoucher, Good, any_good, bread, dairy, grocery, milk, on_paper, share,
+  DrawnLine, DrawnVoucher, Good, any_good, bread, dairy, grocery, milk, on_paper, paper_dairy,
+  share,
 }
 
 fn match_up(lines: [Line], vouchers: [Voucher]) -> Allocation {
@@ -138,14 +139,14 @@ fn paper_first(lines: [Line], vouchers: [Voucher], is_offered: [Bool]) -> List<S
 
 test "paper relieves a balance, unless it's held back" {
   lines = [milk(3), bread(4)]
-  vouchers = [grocery(80), on_paper(dairy(2))]
+  vouchers = [grocery(80), paper_dairy(2)]
   expect paper_first(lines, vouchers, [true, true])
     == [share(0, 0, 1), share(0, 1, 4), share(1, 0, 2)]
   expect paper_first(lines, vouchers, [true, false]) == [share(0, 0, 3), share(0, 1, 4)]
 }
 
 test "what the held back paper paid for is taken over, and nothing else moves" {
-  vouchers = [on_paper(dairy(1)), grocery(3), grocery(9)]
+  vouchers = [paper_dairy(1), grocery(3), grocery(9)]
   expect paper_first([milk(1), bread(3), milk(2)], vouchers, [false, true, true])
     == [share(1, 1, 3), share(2, 0, 1), share(2, 2, 2)]
 }

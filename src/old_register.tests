@@ -2,32 +2,32 @@
 import ./money { Amount, Money }
 import ./samples { DrawnBasket, bread, dairy, grocery, milk, share }
 
-fn item(price: Amount) -> Item { Item { name: "Milk", category: "dairy", price } }
+fn milk_item(price: Amount) -> Item { samples.item("Milk", "dairy", price) }
 
 fn amount_of(item: Item) -> Amount { price([item])[0].amount }
 
 test "a line keeps its item's name, category and quantity" {
-  expect OldRegister.price([Item { ..item(1.25), quantity: 3 }])
+  expect OldRegister.price([Item { ..milk_item(1.25), quantity: 3 }])
     == [Line { name: "Milk", category: "dairy", quantity: 3, amount: 3.75 }]
   expect OldRegister.price([]).is_empty()
 }
 
 test "tax is charged on the discounted price" {
-  expect amount_of(Item { ..item(10.00), percent_off: 25, tax_percent: 8.875 }) == 8.17
-  expect amount_of(Item { ..item(10.00), percent_off: 100, tax_percent: 8.875 }) == 0
+  expect amount_of(Item { ..milk_item(10.00), percent_off: 25, tax_percent: 8.875 }) == 8.17
+  expect amount_of(Item { ..milk_item(10.00), percent_off: 100, tax_percent: 8.875 }) == 0
 }
 
 test "half a cent of discount or tax goes up, once for the whole line" {
-  expect amount_of(Item { ..item(0.10), percent_off: 5 }) == 0.09
-  expect amount_of(Item { ..item(0.10), tax_percent: 5 }) == 0.11
-  expect amount_of(Item { ..item(0.10), tax_percent: 4.999 }) == 0.10
-  expect amount_of(Item { ..item(0.10), tax_percent: 5, quantity: 2 }) == 0.21
+  expect amount_of(Item { ..milk_item(0.10), percent_off: 5 }) == 0.09
+  expect amount_of(Item { ..milk_item(0.10), tax_percent: 5 }) == 0.11
+  expect amount_of(Item { ..milk_item(0.10), tax_percent: 4.999 }) == 0.10
+  expect amount_of(Item { ..milk_item(0.10), tax_percent: 5, quantity: 2 }) == 0.21
 }
 
 test "a total that doesn't fit is refused" {
-  most = item(Money.units(Int.max_value()))
+  most = milk_item(Money.units(Int.max_value()))
   expect amount_of(most) == most.price
-  expect OldRegister.price([most, item(0.01)]) fails TotalTooLarge {}
+  expect OldRegister.price([most, milk_item(0.01)]) fails TotalTooLarge {}
   expect OldRegister.price([Item { ..most, quantity: Int.max_value() }]) fails TotalTooLarge {}
   expect OldRegister.price([Item { ..most, tax_percent: 0.001 }]) fails TotalTooLarge {}
 }
@@ -44,7 +44,7 @@ test "pricing agrees with decimal arithmetic" (
   gross = Money.units(cents * quantity)
   net = gross - (gross.mul_div(percent_off.units, 100_000, :half_up) else panic("it fits"))
   tax = net.mul_div(tax_percent.units, 100_000, :half_up) else panic("it fits")
-  expect amount_of(Item { ..item(Money.units(cents)), quantity, percent_off, tax_percent })
+  expect amount_of(Item { ..milk_item(Money.units(cents)), quantity, percent_off, tax_percent })
     == net + tax
 }
 
@@ -79,12 +79,12 @@ test "the C module's line for any item passes the check" (any_item: Item) {
 }
 
 test "the largest lines pass the check" {
-  most = item(Money.units(Int.max_value()))
+  most = milk_item(Money.units(Int.max_value()))
   highest_tax = basket.Percent.units(Int.max_value())
   expect price([most])[0].amount == most.price
   expect price([Item { ..most, percent_off: 50, tax_percent: 100 }])[0].amount == most.price - 0.01
   expect price([Item { ..most, percent_off: 100, tax_percent: highest_tax }])[0].amount == 0
-  expect price([Item { ..item(0.01), tax_percent: highest_tax }])[0].amount == 922337203685.49
+  expect price([Item { ..milk_item(0.01), tax_percent: highest_tax }])[0].amount == 922337203685.49
 }
 
 // A slow model: each cent of each voucher goes to the first line that can still take it.

@@ -1,7 +1,9 @@
 import random
-import ./money { Amount, Money }
+import ./money { Money }
 import ./old_register
-import ./samples { DrawnLine, DrawnVoucher, any_good, bread, dairy, grocery, milk, on_paper }
+import ./samples {
+  DrawnLine, DrawnVoucher, any_good, bread, dairy, grocery, milk, on_paper, paper_dairy,
+}
 
 fn chosen(lines: [Line], vouchers: [Voucher]) -> Allocation {
   allocate(old_register.allocate(lines, vouchers)).best.allocation
@@ -12,38 +14,40 @@ fn payments(made: Allocation) -> List<Money> {
   List.filled_by(made.vouchers.size, at => made.vouchers[at].value - made.unused[at])
 }
 
-fn slip(value: Amount) -> Voucher { on_paper(dairy(value)) }
-
 test "vouchers pay as much as they can, whatever that loses" {
-  expect payments(chosen([milk(0.40)], [slip(10)])) == [0.40]
-  expect payments(chosen([milk(3.01)], [dairy(3), slip(10)])) == [0, 3.01]
+  expect payments(chosen([milk(0.40)], [paper_dairy(10)])) == [0.40]
+  expect payments(chosen([milk(3.01)], [dairy(3), paper_dairy(10)])) == [0, 3.01]
 }
 
 test "as little as possible is lost" {
-  expect payments(chosen([milk(6)], [slip(5), slip(3), slip(3)])) == [0, 3, 3]
-  expect payments(chosen([milk(4)], [slip(5), dairy(10)])) == [0, 4]
+  expect payments(chosen([milk(6)], [paper_dairy(5), paper_dairy(3), paper_dairy(3)])) == [0, 3, 3]
+  expect payments(chosen([milk(4)], [paper_dairy(5), dairy(10)])) == [0, 4]
 }
 
 test "paper spares the balances" {
-  expect payments(chosen([milk(6)], [dairy(9), slip(2), slip(5), slip(3.50)])) == [0.50, 2, 0, 3.50]
+  expect payments(chosen([milk(6)], [dairy(9), paper_dairy(2), paper_dairy(5), paper_dairy(3.50)]))
+    == [0.50, 2, 0, 3.50]
 }
 
 test "the first scanned voucher decides between sets, however many each has" {
-  expect payments(chosen([milk(6)], [slip(6), slip(3), slip(3)])) == [6, 0, 0]
-  expect payments(chosen([milk(6)], [slip(3), slip(6), slip(3)])) == [3, 0, 3]
+  expect payments(chosen([milk(6)], [paper_dairy(6), paper_dairy(3), paper_dairy(3)])) == [6, 0, 0]
+  expect payments(chosen([milk(6)], [paper_dairy(3), paper_dairy(6), paper_dairy(3)])) == [3, 0, 3]
 }
 
 test "paper that's worth nothing, or has nothing to pay for, changes nothing" {
-  expect payments(chosen([milk(2)], [slip(0), slip(3), slip(2), slip(0)])) == [0, 0, 2, 0]
-  expect payments(chosen([milk(0), bread(1)], [slip(3), grocery(2)])) == [0, 1]
-  expect payments(chosen([], [slip(3)])) == [0]
+  expect payments(
+    chosen([milk(2)], [paper_dairy(0), paper_dairy(3), paper_dairy(2), paper_dairy(0)])
+  ) == [0, 0, 2, 0]
+  expect payments(chosen([milk(0), bread(1)], [paper_dairy(3), grocery(2)])) == [0, 1]
+  expect payments(chosen([], [paper_dairy(3)])) == [0]
 }
 
 test "losses that add up to more than the largest amount are still compared" {
   most = Money.units(Int.max_value())
   bakery = on_paper(Voucher { name: "Bakery", value: most, covers: ["bakery"] })
-  expect payments(chosen([milk(1), bread(1)], [slip(most), bakery, bakery, slip(most - 0.01)]))
-    == [0, 1, 0, 1]
+  expect payments(
+    chosen([milk(1), bread(1)], [paper_dairy(most), bakery, bakery, paper_dairy(most - 0.01)])
+  ) == [0, 1, 0, 1]
 }
 
 // The ticket's five rules, in order, so that the lowest is best. A table has the cents that each

@@ -1,8 +1,8 @@
 import random
-import ./basket { Basket, Card, Item }
+import ./basket { Basket, Item }
 import ./money { Amount }
 import ./printed { PrintedReceipt, Row }
-import ./samples { DrawnBasket, DrawnLine, DrawnVoucher, FewCents, dairy, grocery }
+import ./samples { DrawnBasket, DrawnLine, DrawnVoucher, FewCents, dairy, grocery, visa }
 import ./tender { Coin }
 
 test "both receipts show every payment" {
@@ -13,7 +13,7 @@ test "both receipts show every payment" {
       Item { name: "Bread", category: "bakery", price: 4.02 },
     ],
     vouchers: [grocery(3), dairy(2)],
-    cards: [Card { name: "Visa", limit: 1 }],
+    cards: [visa(1)],
     cash: 2,
   }
 
@@ -72,7 +72,7 @@ test "the printed figures add up" (
     id: "7",
     items: lines.map(drawn => drawn.item()),
     vouchers: vouchers.map(drawn => drawn.voucher()),
-    cards: limits.map(cents => Card { name: "Visa", limit: Money.units(cents) }),
+    cards: limits.map(cents => visa(Money.units(cents))),
     cash: Money.units(5 * coins),
   }
 
@@ -222,7 +222,7 @@ test "the reason under a card is true, for any three small limits" {
       sale = Basket {
         id: "7",
         items: [Item { name: "Soap", category: "household", price: Money.units(due) }],
-        cards: limits.map(cents => Card { name: "Visa", limit: Money.units(cents) }),
+        cards: limits.map(cents => visa(Money.units(cents))),
       }
 
       (_, new_paper) = check_rows(sale, 0.01, 0.03)

@@ -1,8 +1,10 @@
-// Goods and vouchers that several modules' tests use.
+// Goods, vouchers, cards and baskets that several modules' tests use.
 import random
 import ./basket { Basket, Card, Item, Line, Share, Voucher }
 import ./money { Amount, Money }
 import ./tender { Coin }
+
+pub fn item(name: Str, category: Str, price: Amount) -> Item { Item { name, category, price } }
 
 pub fn line(name: Str, category: Str, amount: Amount) -> Line {
   Line { name, category, quantity: 1, amount }
@@ -11,13 +13,22 @@ pub fn line(name: Str, category: Str, amount: Amount) -> Line {
 pub fn milk(amount: Amount) -> Line { line("Milk", "dairy", amount) }
 pub fn bread(amount: Amount) -> Line { line("Bread", "bakery", amount) }
 
-pub fn dairy(value: Amount) -> Voucher { Voucher { name: "Dairy", value, covers: ["dairy"] } }
-
-pub fn grocery(value: Amount) -> Voucher {
-  Voucher { name: "Grocery", value, covers: ["dairy", "bakery"] }
+pub fn balance(name: Str, value: Amount, covers: List<Text>) -> Voucher {
+  Voucher { name, value, covers }
 }
 
 pub fn on_paper(voucher: Voucher) -> Voucher { Voucher { ..voucher, paper: true } }
+
+pub fn paper(name: Str, value: Amount, covers: List<Text>) -> Voucher {
+  on_paper(balance(name, value, covers))
+}
+
+pub fn grocery(value: Amount) -> Voucher { balance("Grocery", value, ["dairy", "bakery"]) }
+pub fn dairy(value: Amount) -> Voucher { balance("Dairy", value, ["dairy"]) }
+pub fn paper_dairy(value: Amount) -> Voucher { on_paper(dairy(value)) }
+
+pub fn card(name: Str, limit: Amount) -> Card { Card { name, limit } }
+pub fn visa(limit: Amount) -> Card { card("Visa", limit) }
 
 pub fn share(voucher: Size, line: Size, amount: Amount) -> Share { Share { voucher, line, amount } }
 

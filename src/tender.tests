@@ -1,8 +1,7 @@
 import random
+import ./samples { visa }
 
 const no_cash = Cash { amount: 0, coin: 0.05 }
-
-fn card(limit: Amount) -> Card { Card { name: "Visa", limit } }
 
 // Returns the rounding, the change and what's left to pay.
 fn outcome(owed: Amount, amount: Amount, coin: Coin = 0.05) -> (Money, Money, Money) {
@@ -11,13 +10,13 @@ fn outcome(owed: Amount, amount: Amount, coin: Coin = 0.05) -> (Money, Money, Mo
 }
 
 test "cards are charged in turn, and never for more than is due" {
-  expect charge_cards(7.03, [card(5), card(5), card(5)], 0, no_cash) == [5, 2.03, 0]
-  expect charge_cards(7.03, [card(5)], 0, no_cash) == [5]
+  expect charge_cards(7.03, [visa(5), visa(5), visa(5)], 0, no_cash) == [5, 2.03, 0]
+  expect charge_cards(7.03, [visa(5)], 0, no_cash) == [5]
 }
 
 // What cards with these limits are charged, where the minimum is 5.00.
 fn charged(due: Amount, limits: [Amount], cash: Amount = 0) -> List<Amount> {
-  charge_cards(due, limits.map(limit => card(limit)), 5, Cash { amount: cash, coin: 0.05 })
+  charge_cards(due, limits.map(limit => visa(limit)), 5, Cash { amount: cash, coin: 0.05 })
 }
 
 test "a card is charged at least the minimum, or nothing" {
@@ -87,7 +86,7 @@ fn check_every_order(due: Int, limits: [Int], minimum: Int, cash: Cash) -> Bool 
   total = if is_finished { highest_first } else { most }
 
   for number, order in orders {
-    cards = order.map(at => card(Money.units(limits[at])))
+    cards = order.map(at => visa(Money.units(limits[at])))
     var charges = List.filled(limits.size, 0)
     for turn, charge in charge_cards(Money.units(due), cards, Money.units(minimum), cash) {
       charges[order[turn]] = charge.units

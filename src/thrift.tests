@@ -1,8 +1,5 @@
 import ./matching
-import ./money { Amount }
-import ./samples { dairy, milk, on_paper, share }
-
-fn slip(value: Amount) -> Voucher { on_paper(dairy(value)) }
+import ./samples { dairy, milk, paper_dairy, share }
 
 // Whether these shares of 6.00 of milk pass, after ruling out the sets that each of `stuck` does.
 fn passes(vouchers: [Voucher], shares: [Share], stuck: [List<Voucher>]) -> Bool {
@@ -16,21 +13,21 @@ fn passes(vouchers: [Voucher], shares: [Share], stuck: [List<Voucher>]) -> Bool 
 }
 
 test "no evidence passes if other paper would lose less" {
-  vouchers = [slip(5), slip(3), slip(3)]
+  vouchers = [paper_dairy(5), paper_dairy(3), paper_dairy(3)]
   expect not passes(
     vouchers,
     [share(0, 0, 5), share(1, 0, 1)],
-    [[], [slip(5)], [slip(3)], vouchers],
+    [[], [paper_dairy(5)], [paper_dairy(3)], vouchers],
   )
 }
 
 test "no evidence passes if paper could spare a balance at no loss" {
-  vouchers = [dairy(9), slip(3)]
-  expect not passes(vouchers, [share(0, 0, 6)], [[], [dairy(9)], [slip(3)], vouchers])
+  vouchers = [dairy(9), paper_dairy(3)]
+  expect not passes(vouchers, [share(0, 0, 6)], [[], [dairy(9)], [paper_dairy(3)], vouchers])
   expect passes(vouchers, [share(0, 0, 3), share(1, 0, 3)], [])
 }
 
 test "a loss passes, but only once the sets that would avoid it are ruled out" {
-  expect passes([slip(10)], [share(0, 0, 6)], [[]])
-  expect not passes([slip(10)], [share(0, 0, 6)], [])
+  expect passes([paper_dairy(10)], [share(0, 0, 6)], [[]])
+  expect not passes([paper_dairy(10)], [share(0, 0, 6)], [])
 }
