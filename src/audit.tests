@@ -1,19 +1,11 @@
 import random
-import ./basket { Item }
 import ./money { Amount }
 import ./printed
-import ./samples { dairy, grocery, paper_dairy }
+import ./samples { dairy, grocery, milk_and_bread, paper_dairy }
 
 // The old routine loses the whole dairy voucher.
 fn unlucky(id: Str, price: Amount) -> Basket {
-  Basket {
-    id,
-    items: [
-      Item { name: "Milk", category: "dairy", price },
-      Item { name: "Bread", category: "bakery", price },
-    ],
-    vouchers: [grocery(price), dairy(price)],
-  }
+  Basket { ..milk_and_bread([grocery(price), dairy(price)], price, price), id }
 }
 
 fn lucky(id: Str) -> Basket {
@@ -42,28 +34,6 @@ test "overcharges that add up to too much are refused" {
     0.05,
     true,
   ) fails RefusedBasket { id: "c", .. }
-}
-
-test "the summary, and the baskets that are shown, agree with the printed receipts" {
-  var baskets = List<Basket>(), whole = "", overcharged = "", count = 0, total: Money = 0
-  for at, drawn in samples.close_baskets(300) {
-    sale = Basket { ..drawn.basket(), id: "{at}", cash: Money.units(5 * drawn.coins) }
-    baskets.push(sale)
-
-    (section, _) = report([sale], 0.05, false).cut_text("Overcharged: ")
-    whole.add(section)
-    (old_paper, new_paper) = printed.read_receipts(section)
-    if old_paper.cost() > new_paper.cost() {
-      overcharged.add(section)
-      count += 1
-      total += old_paper.cost() - new_paper.cost()
-    }
-  }
-
-  expect 50 <= count <= 250
-  summary = "Overcharged: {count} of 300 baskets, by {total} in all.\n"
-  expect report(baskets, 0.05, false) == whole + summary
-  expect report(baskets, 0.05, true) == overcharged + summary
 }
 
 // The old routine cancels all of this paper, which has nothing to pay for.
@@ -96,26 +66,50 @@ test "huge losses that both receipts have aren't waste" {
   expect report([sale], 0.05, true).ends_with("wasted: 1 of 1 basket, 0.01 in all.\n")
 }
 
-test "the waste, and the baskets that are shown for it, agree with the printed receipts" {
-  var rng = random.new(5), baskets = List<Basket>(), shown = ""
-  var overcharges = List<Money>(), wastes = List<Money>()
-  for at, drawn in samples.close_baskets(300) {
-    plain = Basket { ..drawn.basket(), id: "{at}", cash: Money.units(5 * drawn.coins) }
-    sale = samples.with_paper(plain, edit rng)
-    baskets.push(sale)
-
-    (section, _) = report([sale], 0.05, false).cut_text("Overcharged: ")
-    (before, after) = printed.read_receipts(section)
-    if before.cost() > after.cost() { overcharges.push(before.cost() - after.cost()) }
-    if before.used_up() > after.used_up() { wastes.push(before.used_up() - after.used_up()) }
-    if before.cost() > after.cost() or before.used_up() > after.used_up() { shown.add(section) }
+// Their cash is a whole number of 0.05 coins.
+fn close_baskets_with_ids(count: Size) -> List<Basket> {
+  var baskets = List<Basket>()
+  for at, drawn in samples.close_baskets(count) {
+    baskets.push(Basket { ..drawn.basket(), id: "{at}", cash: Money.units(5 * drawn.coins) })
   }
 
-  expect 50 <= overcharges.size <= 250 and 50 <= wastes.size <= 250
-  expect report(baskets, 0.05, true)
-    == shown
-      + "Overcharged: {overcharges.size} of 300 baskets, by {overcharges.sum()} in all.\n"
-      + "Voucher value wasted: {wastes.size} of 300 baskets, {wastes.sum()} in all.\n"
+  baskets
+}
+
+// Works out the whole report from each basket's printed receipts. Returns how many baskets were
+// overcharged, and how many had waste.
+fn check_against_receipts(baskets: [Basket]) -> (Size, Size) {
+  var whole = "", harmed = "", overcharges = List<Money>(), wastes = List<Money>()
+  for sale in baskets {
+    (section, _) = report([sale], 0.05, false).cut_text("Overcharged: ")
+    (before, after) = printed.read_receipts(section)
+    whole.add(section)
+    if before.cost() > after.cost() { overcharges.push(before.cost() - after.cost()) }
+    if before.used_up() > after.used_up() { wastes.push(before.used_up() - after.used_up()) }
+    if before.cost() > after.cost() or before.used_up() > after.used_up() { harmed.add(section) }
+  }
+
+  checked = "{baskets.size} baskets"
+  var summary = "Overcharged: {overcharges.size} of {checked}, by {overcharges.sum()} in all.\n"
+  if baskets.any(sale => sale.vouchers.any(voucher => voucher.paper)) {
+    summary.add("Voucher value wasted: {wastes.size} of {checked}, {wastes.sum()} in all.\n")
+  }
+
+  expect report(baskets, 0.05, false) == whole + summary
+  expect report(baskets, 0.05, true) == harmed + summary
+  (overcharges.size, wastes.size)
+}
+
+test "the summary, and the baskets that are shown, agree with the printed receipts" {
+  (overcharged, wasted) = check_against_receipts(close_baskets_with_ids(300))
+  expect 50 <= overcharged <= 250 and wasted == 0
+}
+
+test "the waste, and the baskets that are shown for it, agree with the printed receipts" {
+  var rng = random.new(5)
+  baskets = close_baskets_with_ids(300).map(sale => samples.with_paper(sale, edit rng))
+  (overcharged, wasted) = check_against_receipts(baskets)
+  expect 50 <= overcharged <= 250 and 50 <= wasted <= 250
 }
 
 // These all differ, though some are alike, equal as numbers or printed the same.

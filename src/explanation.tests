@@ -5,21 +5,15 @@ import ./money { Money }
 import ./old_register
 import ./printed { PrintedReceipt, PrintedVoucher, Row, amount_for, read_amount }
 import ./printing
-import ./samples { DrawnBasket, Good, dairy, grocery, item, paper_dairy }
+import ./samples { DrawnBasket, Good, dairy, grocery, item, milk_and_bread, paper_dairy }
 import ./tender { Coin }
 
-fn explained(items: [Item], vouchers: [Voucher], cash: Amount = 0) -> List<Text> {
-  explain(Comparison.of(Basket { id: "7", items, vouchers, cash }, 0.05))
-    .lines()
-    .map(line => "{line}")
-}
-
-fn milk_and_bread(bread_price: Amount) -> List<Item> {
-  [item("Milk", "dairy", 3), item("Bread", "bakery", bread_price)]
+fn explained(sale: Basket) -> List<Text> {
+  explain(Comparison.of(sale, 0.05)).lines().map(line => "{line}")
 }
 
 test "an overcharge names the voucher that was in the way, and the one that was lost" {
-  expect explained(milk_and_bread(4), [grocery(3), dairy(2)]) == [
+  expect explained(milk_and_bread([grocery(3), dairy(2)])) == [
     "The old routine demanded 2.00 more.",
     "  Voucher 1 (Grocery) spent 2.00 on Milk, which other vouchers could pay."
       + " It now spends 2.00 on Bread instead.",
@@ -29,12 +23,14 @@ test "an overcharge names the voucher that was in the way, and the one that was 
 }
 
 test "a voucher can be both in the way and partly lost" {
-  items = milk_and_bread(1) + [item("Apples", "fruit", 5)]
   snack = Voucher { name: "Snack", value: 1, covers: ["bakery", "fruit"] }
-  expect explained(items, [snack, grocery(4), dairy(1)])[0] == "The old routine demanded 1.00 more."
+  var sale = milk_and_bread([snack, grocery(4), dairy(1)], bread_price: 1)
+  sale.items.push(item("Apples", "fruit", 5))
+  expect explained(sale)[0] == "The old routine demanded 1.00 more."
 
-  more_bread = milk_and_bread(5) + [item("Apples", "fruit", 5)]
-  expect explained(more_bread, [Voucher { ..snack, value: 5 }, grocery(4), dairy(2)]) == [
+  var larger = milk_and_bread([Voucher { ..snack, value: 5 }, grocery(4), dairy(2)], bread_price: 5)
+  larger.items.push(item("Apples", "fruit", 5))
+  expect explained(larger) == [
     "The old routine demanded 3.00 more.",
     "  Voucher 1 (Snack) spent 3.00 on Bread, which other vouchers could pay."
       + " It now spends 3.00 on Apples instead.",
@@ -46,22 +42,22 @@ test "a voucher can be both in the way and partly lost" {
 }
 
 test "a voucher that could never have been used isn't blamed" {
-  expect explained(milk_and_bread(4), [dairy(9), dairy(1), grocery(3)])
+  expect explained(milk_and_bread([dairy(9), dairy(1), grocery(3)]))
     == ["The old routine demanded nothing more."]
 }
 
 test "cash rounding's part is explained" {
-  larger = explained(milk_and_bread(4.03), [grocery(3), dairy(0.01)], cash: 10)
+  larger = explained(milk_and_bread([grocery(3), dairy(0.01)], bread_price: 4.03, cash: 10))
   expect larger[0] == "The old routine demanded 0.05 more."
   expect larger[3] == "  Its vouchers paid 0.01 less, which cash rounding made 0.05."
 
-  hidden = explained(milk_and_bread(4.02), [grocery(3), dairy(0.01)], cash: 10)
+  hidden = explained(milk_and_bread([grocery(3), dairy(0.01)], bread_price: 4.02, cash: 10))
   expect hidden[0] == "The old routine demanded nothing more."
   expect hidden[3] == "  Its vouchers paid 0.01 less, which cash rounding made 0.00."
 }
 
 test "a name can't add a line to the explanation" {
-  expect explained(milk_and_bread(4), [Voucher { ..grocery(3), name: "a\nb" }, dairy(2)]).size == 3
+  expect explained(milk_and_bread([Voucher { ..grocery(3), name: "a\nb" }, dairy(2)])).size == 3
 }
 
 // The amounts that one voucher's sentence names.
@@ -212,7 +208,7 @@ test "a voucher isn't blamed for moving between two lines of the same goods" {
     Voucher { name: "Bakery", value: 1, covers: ["bakery"] },
   ]
 
-  lines = explained(items, vouchers)
+  lines = explained(Basket { id: "7", items, vouchers })
   expect lines[0] == "The old routine demanded 2.00 more."
   expect blamed(lines) == ["2", "3", "4", "5", "6"]
 }
@@ -235,21 +231,22 @@ test "two vouchers aren't blamed for being the wrong way round" {
     grocery(1),
   ]
 
-  lines = explained(items, vouchers)
+  lines = explained(Basket { id: "7", items, vouchers })
   expect lines[0] == "The old routine demanded 2.00 more."
   expect blamed(lines) == ["2", "3", "4", "5"]
 }
 
 test "goods that were scanned twice are named once" {
   items = [item("Milk", "dairy", 1), item("Milk", "dairy", 2), item("Bread", "bakery", 3)]
-  expect explained(items, [grocery(3), dairy(3)])[2]
+  expect explained(Basket { id: "7", items, vouchers: [grocery(3), dairy(3)] })[2]
     == "  Voucher 2 (Dairy) had 3.00 to spare once its goods were paid for."
       + " It now spends 3.00 on Milk instead."
 }
 
 test "goods that only share a name aren't taken for the same" {
   items = [item("Roll", "dairy", 1), item("Roll", "bakery", 1)]
-  expect explained(items, [grocery(1), dairy(1)])[1].starts_with("  Voucher 1 (Grocery) spent 1.00")
+  expect explained(Basket { id: "7", items, vouchers: [grocery(1), dairy(1)] })[1]
+    .starts_with("  Voucher 1 (Grocery) spent 1.00")
 }
 
 // Hebrew and Arabic names often have an invisible mark beside a number, to keep it in place.
@@ -264,7 +261,7 @@ test "a name with a direction mark reads as it does on the receipts" {
 
 test "an explanation tells apart goods that only share a name" {
   items = [item("Roll", "dairy", 1), item("Roll", "bakery", 1)]
-  expect explained(items, [grocery(1), dairy(1)])[1]
+  expect explained(Basket { id: "7", items, vouchers: [grocery(1), dairy(1)] })[1]
     == "  Voucher 1 (Grocery) spent 1.00 on Item 1 (Roll), which other vouchers could pay."
       + " It now spends 1.00 on Item 2 (Roll) instead."
 }
@@ -272,7 +269,8 @@ test "an explanation tells apart goods that only share a name" {
 test "a pack of four isn't taken for four single ones" {
   items = [Item { ..item("Yogurt", "dairy", 1), quantity: 4 }, item("Yogurt x4", "dairy", 4)]
   no_packs = Voucher { ..dairy(4), excludes: ["Yogurt x4"] }
-  expect blamed(explained(items, [grocery(4), no_packs])) == ["1", "2"]
+  expect blamed(explained(Basket { id: "7", items, vouchers: [grocery(4), no_packs] }))
+    == ["1", "2"]
 }
 
 // These can print the same as each other, or as another with its quantity or its number.

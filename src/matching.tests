@@ -1,8 +1,7 @@
 import random
 import ./old_register
 import ./samples {
-  DrawnLine, DrawnVoucher, Good, any_good, bread, dairy, grocery, milk, on_paper, paper_dairy,
-  share,
+  DrawnLine, DrawnVoucher, Good, bread, dairy, grocery, milk, on_paper, paper_dairy, share,
 }
 
 fn match_up(lines: [Line], vouchers: [Voucher]) -> Allocation {
@@ -122,9 +121,8 @@ test "the matching agrees with the model when vouchers only just cover the baske
   for _ in 0..1000 {
     var lines = List<DrawnLine>(), vouchers = List<DrawnVoucher>()
     for _ in 0..8 {
-      lines.push(DrawnLine { good: any_good(edit rng), cents: rng.below(13) })
-      covers = (any_good(edit rng), any_good(edit rng))
-      vouchers.push(DrawnVoucher { cents: rng.below(13), covers, excludes: any_good(edit rng) })
+      lines.push(samples.any_line(12, edit rng))
+      vouchers.push(samples.any_voucher(12, edit rng))
     }
 
     if check_basket(lines, vouchers) { wins += 1 }

@@ -1,9 +1,7 @@
 import random
 import ./money { Money }
 import ./old_register
-import ./samples {
-  DrawnLine, DrawnVoucher, any_good, bread, dairy, grocery, milk, on_paper, paper_dairy,
-}
+import ./samples { FewCents, bread, dairy, grocery, milk, on_paper, paper_dairy }
 
 fn chosen(lines: [Line], vouchers: [Voucher]) -> Allocation {
   allocate(old_register.allocate(lines, vouchers)).best.allocation
@@ -98,17 +96,13 @@ fn every_table(lines: [Line], vouchers: [Voucher]) -> List<List<List<Int>>> {
   tables
 }
 
-fn any_lines(count: Size, most_cents: Size, edit rng: random.Rng) -> List<Line> {
-  List.filled_by(
-    count,
-    _ => DrawnLine { good: any_good(edit rng), cents: rng.below(most_cents + 1) }.line(),
-  )
+fn any_lines(count: Size, most_cents: FewCents, edit rng: random.Rng) -> List<Line> {
+  List.filled_by(count, _ => samples.any_line(most_cents, edit rng).line())
 }
 
-fn any_vouchers(count: Size, most_cents: Size, edit rng: random.Rng) -> List<Voucher> {
+fn any_vouchers(count: Size, most_cents: FewCents, edit rng: random.Rng) -> List<Voucher> {
   List.filled_by(count, _ => {
-    covers = (any_good(edit rng), any_good(edit rng))
-    drawn = DrawnVoucher { cents: rng.below(most_cents + 1), covers, excludes: any_good(edit rng) }
+    drawn = samples.any_voucher(most_cents, edit rng)
     Voucher { ..drawn.voucher(), paper: rng.chance(0.65) }
   })
 }

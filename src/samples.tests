@@ -32,6 +32,18 @@ pub fn visa(limit: Amount) -> Card { card("Visa", limit) }
 
 pub fn share(voucher: Size, line: Size, amount: Amount) -> Share { Share { voucher, line, amount } }
 
+// If a grocery voucher is scanned first, the old routine spends it on the milk, and a dairy voucher
+// then has nothing to pay for.
+pub fn milk_and_bread(
+  vouchers: [Voucher],
+  milk_price: Amount = 3,
+  bread_price: Amount = 4,
+  cash: Amount = 0,
+) -> Basket {
+  items = [item("Milk", "dairy", milk_price), item("Bread", "bakery", bread_price)]
+  Basket { id: "7", items, vouchers, cash }
+}
+
 // Generated baskets have few goods and small amounts, so that vouchers often compete.
 pub table Good | category: Str {
   milk         | "dairy"
@@ -94,7 +106,16 @@ pub fn DrawnBasket.basket(self) -> Basket {
   }
 }
 
-pub fn any_good(edit rng: random.Rng) -> Good { Good.all[rng.below(Good.all.size)] }
+fn any_good(edit rng: random.Rng) -> Good { Good.all[rng.below(Good.all.size)] }
+
+pub fn any_line(most_cents: FewCents, edit rng: random.Rng) -> DrawnLine {
+  DrawnLine { good: any_good(edit rng), cents: rng.below(most_cents + 1) }
+}
+
+pub fn any_voucher(most_cents: FewCents, edit rng: random.Rng) -> DrawnVoucher {
+  covers = (any_good(edit rng), any_good(edit rng))
+  DrawnVoucher { cents: rng.below(most_cents + 1), covers, excludes: any_good(edit rng) }
+}
 
 // The vouchers are worth about as much as the goods, which is when the old routine loses most
 // often.
@@ -102,14 +123,13 @@ fn close_basket(edit rng: random.Rng) -> DrawnBasket {
   var items = List<DrawnItem>(), vouchers = List<DrawnVoucher>(), limits = List<FewCents>()
   for _ in 0..7 {
     items.push(DrawnItem {
-      line: DrawnLine { good: any_good(edit rng), cents: rng.below(8) },
+      line: any_line(7, edit rng),
       quantity: rng.between(1, 3),
       is_on_sale: rng.chance(0.2),
       is_taxed: rng.chance(0.2),
     })
 
-    covers = (any_good(edit rng), any_good(edit rng))
-    vouchers.push(DrawnVoucher { cents: rng.below(13), covers, excludes: any_good(edit rng) })
+    vouchers.push(any_voucher(12, edit rng))
   }
 
   for _ in 0..rng.below(3) { limits.push(rng.below(13)) }
