@@ -3,7 +3,7 @@ import ./money { Amount }
 import ./printed
 import ./samples { dairy, grocery, milk_and_bread, paper_dairy }
 
-// The old routine loses the whole dairy voucher.
+// The old routine leaves the whole dairy voucher unused.
 fn unlucky(id: Str, price: Amount) -> Basket {
   Basket { ..milk_and_bread([grocery(price), dairy(price)], price, price), id }
 }

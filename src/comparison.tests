@@ -2,7 +2,7 @@ import ./samples { dairy, grocery, milk_and_bread, visa }
 
 fn overcharge(sale: Basket) -> Amount { Comparison.of(sale, 0.05).overcharge() }
 
-test "the overcharge is what the lost voucher could have paid" {
+test "the overcharge is what the unused voucher could have paid" {
   vouchers = [grocery(3), dairy(2)]
   expect overcharge(milk_and_bread(vouchers)) == 2
   expect overcharge(milk_and_bread(vouchers, cash: 10)) == 2

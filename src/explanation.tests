@@ -12,7 +12,7 @@ fn explained(sale: Basket) -> List<Text> {
   explain(Comparison.of(sale, 0.05)).lines().map(line => "{line}")
 }
 
-test "an overcharge names the voucher that was in the way, and the one that was lost" {
+test "an overcharge names the voucher that was in the way, and the one left unused" {
   expect explained(milk_and_bread([grocery(3), dairy(2)])) == [
     "The old routine demanded 2.00 more.",
     "  Voucher 1 (Grocery) spent 2.00 on Milk, which other vouchers could pay."
@@ -22,7 +22,7 @@ test "an overcharge names the voucher that was in the way, and the one that was 
   ]
 }
 
-test "a voucher can be both in the way and partly lost" {
+test "a voucher can be both in the way and partly unused" {
   snack = Voucher { name: "Snack", value: 1, covers: ["bakery", "fruit"] }
   var sale = milk_and_bread([snack, grocery(4), dairy(1)], bread_price: 1)
   sale.items.push(item("Apples", "fruit", 5))
@@ -102,19 +102,19 @@ fn check_wording(
   reason: Reason,
   voucher: Voucher,
   items: [Item],
-  old_paper: PrintedReceipt,
-  new_paper: PrintedReceipt,
+  old_rows: PrintedReceipt,
+  new_rows: PrintedReceipt,
 ) {
   // "Which other vouchers could pay": on the new receipt, they do.
   for row in reason.misspent {
-    expect new_paper.unpaid(row.label) <= old_paper.unpaid(row.label)
+    expect new_rows.unpaid(row.label) <= old_rows.unpaid(row.label)
   }
 
   // "To spare once its goods were paid for": none of them was left unpaid.
   if reason.spare == 0 { return }
   for at, goods in items {
     if voucher.covers.has(goods.category) and not voucher.excludes.has(goods.name) {
-      expect old_paper.unpaid(old_paper.goods[at].label) == 0
+      expect old_rows.unpaid(old_rows.goods[at].label) == 0
     }
   }
 }
@@ -122,22 +122,22 @@ fn check_wording(
 // Checks the explanation against the two printed receipts, and returns its lines.
 fn check_explanation(sale: Basket, coin: Coin) -> List<Text> {
   compared = Comparison.of(sale, coin)
-  (old_paper, new_paper) = printed.read_receipts(printing.receipts(sale.id, compared))
+  (old_rows, new_rows) = printed.read_receipts(printing.receipts(sale.id, compared))
   lines = explain(compared).lines().map(line => "{line}")
 
-  extra = old_paper.cost() - new_paper.cost()
+  extra = old_rows.cost() - new_rows.cost()
   demanded = if extra == 0 { "nothing" } else { extra.text() }
   var expected: List<Text> = ["The old routine demanded {demanded} more."]
   has_paper = sale.vouchers.any(voucher => voucher.paper)
   var spare: Money = 0
-  for at, before in old_paper.vouchers {
+  for at, before in old_rows.vouchers {
     sentence = lines.first_where(line => line.starts_with("  {before.label} "))
     reason = sentence.map(text => read_reason(text)) else Reason {}
-    check_changes(reason, before, new_paper.vouchers[at])
-    check_wording(reason, sale.vouchers[at], sale.items, old_paper, new_paper)
+    check_changes(reason, before, new_rows.vouchers[at])
+    check_wording(reason, sale.vouchers[at], sale.items, old_rows, new_rows)
 
     // Only paper can leave a voucher paying less than it did.
-    relieved = max(before.paid - new_paper.vouchers[at].paid, 0)
+    relieved = max(before.paid - new_rows.vouchers[at].paid, 0)
     expect has_paper or relieved == 0
     spare += reason.spare - relieved
     if sentence is some(text) { expected.push(text) }
@@ -145,12 +145,12 @@ fn check_explanation(sale: Basket, coin: Coin) -> List<Text> {
 
   // What the vouchers had to spare, less what others were relieved of, is the whole overcharge,
   // apart from cash rounding.
-  expect spare + old_paper.rounding - new_paper.rounding == extra
+  expect spare + old_rows.rounding - new_rows.rounding == extra
   if spare != extra {
     expected.push("  Its vouchers paid {spare} less, which cash rounding made {extra}.")
   }
 
-  waste = old_paper.used_up() - new_paper.used_up()
+  waste = old_rows.used_up() - new_rows.used_up()
   if waste > 0 {
     expected.push("The old routine wasted {waste} of voucher value.")
   }
@@ -296,10 +296,10 @@ test "whatever goods are called, different ones can be told apart, and are expla
   var rng = random.new(3)
   for drawn in samples.close_baskets(1000) {
     sale = with_lookalikes(drawn.basket(), edit rng)
-    (paper, _) = printed.read_receipts(printing.receipts("7", Comparison.of(sale, drawn.coin())))
+    (rows, _) = printed.read_receipts(printing.receipts("7", Comparison.of(sale, drawn.coin())))
     for at, goods in sale.items {
       for other_at, other in sale.items {
-        if paper.goods[at].label != paper.goods[other_at].label { continue }
+        if rows.goods[at].label != rows.goods[other_at].label { continue }
         expect (goods.name, goods.category, goods.quantity)
           == (other.name, other.category, other.quantity)
       }

@@ -69,12 +69,12 @@ test "the sample's overcharged basket is found" with scenarios {
 test "every field of the input reaches the receipts" with scenarios {
   with_tool(() => {
     output = run_command("", input: sample).stdout
-    (old_paper, paper) = printed.read_receipts(output.cut_text("Basket 1043").1 else "")
-    expect old_paper == paper
-    expect paper.goods.map(row => row.amount) == [4.40, 11.98, 2.20]
-    expect paper.vouchers[0].spent.map(row => row.label) == ["Sandwich", "Juice"]
-    expect paper.vouchers[0].unused == 3.40 and paper.cards[0].amount == 10
-    expect (paper.rounding, paper.change, paper.left_to_pay) == (0.02, 3, 0)
+    (old_receipt, new_receipt) = printed.read_receipts(output.cut_text("Basket 1043").1 else "")
+    expect old_receipt == new_receipt
+    expect new_receipt.goods.map(row => row.amount) == [4.40, 11.98, 2.20]
+    expect new_receipt.vouchers[0].spent.map(row => row.label) == ["Sandwich", "Juice"]
+    expect new_receipt.vouchers[0].unused == 3.40 and new_receipt.cards[0].amount == 10
+    expect (new_receipt.rounding, new_receipt.change, new_receipt.left_to_pay) == (0.02, 3, 0)
   })
 }
 
@@ -270,8 +270,8 @@ test "an exclusion that only reads the same as an item doesn't apply" with scena
   with_tool(() => {
     ran = run_command("", input: json.encode([meal("2006", name, "drinks", "drinks", ["Red Ale"])]))
     expect ran.exit_code == 0 and ran.stderr == ""
-    (old_paper, new_paper) = printed.read_receipts(ran.stdout)
-    expect old_paper.vouchers[0].paid == 4 and new_paper.vouchers[0].paid == 4
+    (old_receipt, new_receipt) = printed.read_receipts(ran.stdout)
+    expect old_receipt.vouchers[0].paid == 4 and new_receipt.vouchers[0].paid == 4
   })
 }
 

@@ -115,7 +115,7 @@ test "the matching agrees with the model" (lines: List<DrawnLine>, vouchers: Lis
   _ = check_basket(lines, vouchers)
 }
 
-// The old routine loses most often when the vouchers are worth about as much as the goods.
+// The old routine most often overcharges when the vouchers are worth about as much as the goods.
 test "the matching agrees with the model when vouchers only just cover the basket" {
   var rng = random.new(1), wins = 0
   for _ in 0..1000 {

@@ -48,8 +48,9 @@ test "losses that add up to more than the largest amount are still compared" {
   ) == [0, 1, 0, 1]
 }
 
-// The ticket's five rules, in order, so that the lowest is best. A table has the cents that each
-// voucher pays toward each line.
+// Scores a table by NOTES.md's five rules for choosing the new receipt, so that the lowest is best:
+// pay the most, lose the least, spare the balances, take the first scanned paper, and move the
+// least. A table has the cents that each voucher pays toward each line.
 fn judge(
   cents: [List<Int>],
   before: [List<Int>],

@@ -96,16 +96,16 @@ fn label_of(item: Item) -> Text {
   if item.quantity > 1 { "{item.name} x{item.quantity}" } else { item.name }
 }
 
-// What a customer could check with just the basket and the paper.
-fn check_against_basket(paper: PrintedReceipt, sale: Basket) {
-  expect paper.goods.map(row => row.label) == sale.items.map(item => label_of(item))
-  expect paper.total == paper.goods.sum(row => row.amount)
-  expect paper.cards.map(row => row.label) == sale.cards.map(card => "Card ({card.name})")
-  expect paper.cash == sale.cash
+// What a customer could check with just the basket and the printed receipt.
+fn check_against_basket(rows: PrintedReceipt, sale: Basket) {
+  expect rows.goods.map(row => row.label) == sale.items.map(item => label_of(item))
+  expect rows.total == rows.goods.sum(row => row.amount)
+  expect rows.cards.map(row => row.label) == sale.cards.map(card => "Card ({card.name})")
+  expect rows.cash == sale.cash
 
-  expect paper.vouchers.size == sale.vouchers.size
+  expect rows.vouchers.size == sale.vouchers.size
   for at, voucher in sale.vouchers {
-    shown = paper.vouchers[at]
+    shown = rows.vouchers[at]
     expect shown.label == "Voucher {at + 1} ({voucher.name})"
     expect shown.spent.sum(row => row.amount) == shown.paid
     expect shown.paid + shown.unused + shown.lost + shown.handed_back == voucher.value
@@ -120,29 +120,29 @@ fn check_against_basket(paper: PrintedReceipt, sale: Basket) {
     }
   }
 
-  for row in paper.goods { expect paper.unpaid(row.label) >= 0 }
+  for row in rows.goods { expect rows.unpaid(row.label) >= 0 }
 }
 
-// The claims are about the receipt, so they reach the paper only if it has the same figures.
-fn check_against_receipt(paper: PrintedReceipt, receipt: Receipt, sale: Basket) {
+// The claims are about the receipt, so they reach its rows only if those have the same figures.
+fn check_against_receipt(rows: PrintedReceipt, receipt: Receipt, sale: Basket) {
   paid = receipt.allocation
-  expect paper.goods.map(row => row.amount) == paid.lines.map(line => Money(line.amount))
-  for at, shown in paper.vouchers {
+  expect rows.goods.map(row => row.amount) == paid.lines.map(line => Money(line.amount))
+  for at, shown in rows.vouchers {
     own = paid.shares.filter(share => share.voucher == at)
     expect shown.spent
       == own.map(share => Row { label: label_of(sale.items[share.line]), amount: share.amount })
   }
 
-  expect paper.cards.map(row => row.amount) == receipt.charges.map(charge => Money(charge))
-  expect (paper.rounding, paper.change, paper.left_to_pay)
+  expect rows.cards.map(row => row.amount) == receipt.charges.map(charge => Money(charge))
+  expect (rows.rounding, rows.change, rows.left_to_pay)
     == (receipt.cash.rounding, receipt.cash.change, receipt.cash.left_to_pay)
 }
 
-fn check_cards(paper: PrintedReceipt, sale: Basket, minimum: Amount) {
-  var owed = paper.total - paper.vouchers.sum(shown => shown.paid)
+fn check_cards(rows: PrintedReceipt, sale: Basket, minimum: Amount) {
+  var owed = rows.total - rows.vouchers.sum(shown => shown.paid)
   var minimums = List<(Size, Money)>(), others_first = List<Size>()
   for at, card in sale.cards {
-    charge = paper.cards[at].amount
+    charge = rows.cards[at].amount
     expect charge == 0 or minimum <= charge <= card.limit
     if charge == 0 and min(owed, card.limit) > 0 {
       if card.limit >= minimum and owed >= minimum {
@@ -155,33 +155,33 @@ fn check_cards(paper: PrintedReceipt, sale: Basket, minimum: Amount) {
     owed -= charge
   }
 
-  expect paper.minimums == minimums and paper.others_first == others_first
+  expect rows.minimums == minimums and rows.others_first == others_first
   if minimum == 0 {
-    expect paper.minimums.is_empty() and paper.others_first.is_empty()
+    expect rows.minimums.is_empty() and rows.others_first.is_empty()
   }
 
   // A card that was scanned later really did go first.
-  for at in paper.others_first { expect paper.cards[at + 1..].any(row => row.amount > 0) }
+  for at in rows.others_first { expect rows.cards[at + 1..].any(row => row.amount > 0) }
 }
 
 // Returns the old receipt and the new one.
 fn check_rows(sale: Basket, coin: Coin, minimum: Amount = 0) -> (PrintedReceipt, PrintedReceipt) {
   compared = Comparison.of(sale, coin, minimum)
-  (old_paper, new_paper) = printed.read_receipts(receipts("7", compared))
-  check_against_basket(old_paper, sale)
-  check_against_basket(new_paper, sale)
-  check_against_receipt(old_paper, compared.old_receipt, sale)
-  check_against_receipt(new_paper, compared.new_receipt, sale)
-  check_cards(old_paper, sale, minimum)
-  check_cards(new_paper, sale, minimum)
+  (old_rows, new_rows) = printed.read_receipts(receipts("7", compared))
+  check_against_basket(old_rows, sale)
+  check_against_basket(new_rows, sale)
+  check_against_receipt(old_rows, compared.old_receipt, sale)
+  check_against_receipt(new_rows, compared.new_receipt, sale)
+  check_cards(old_rows, sale, minimum)
+  check_cards(new_rows, sale, minimum)
 
   // Only the new register hands paper back, and just when it paid nothing.
-  expect old_paper.vouchers.all(shown => shown.handed_back == 0)
-  for shown in new_paper.vouchers {
+  expect old_rows.vouchers.all(shown => shown.handed_back == 0)
+  for shown in new_rows.vouchers {
     expect if shown.paid == 0 { shown.lost == 0 } else { shown.handed_back == 0 }
   }
 
-  (old_paper, new_paper)
+  (old_rows, new_rows)
 }
 
 test "each row names the right goods or payment, and the right amount" (drawn: DrawnBasket) {
@@ -203,12 +203,12 @@ test "each row is right with a card minimum, which changes no voucher's rows" {
   var rng = random.new(9), passed_over = 0, charged = 0
   for drawn in samples.close_baskets(300) {
     sale = samples.with_cards(samples.with_paper(drawn.basket(), edit rng), edit rng)
-    (old_paper, new_paper) = check_rows(sale, drawn.coin(), drawn.coin() * rng.between(1, 3))
+    (old_rows, new_rows) = check_rows(sale, drawn.coin(), drawn.coin() * rng.between(1, 3))
     (old_plain, new_plain) = check_rows(sale, drawn.coin())
-    expect old_paper.vouchers == old_plain.vouchers and new_paper.vouchers == new_plain.vouchers
-    expect new_paper.cost() <= old_paper.cost()
-    passed_over += new_paper.minimums.size
-    charged += new_paper.cards.count(row => row.amount > 0)
+    expect old_rows.vouchers == old_plain.vouchers and new_rows.vouchers == new_plain.vouchers
+    expect new_rows.cost() <= old_rows.cost()
+    passed_over += new_rows.minimums.size
+    charged += new_rows.cards.count(row => row.amount > 0)
   }
 
   expect passed_over >= 100 and charged >= 100
@@ -225,8 +225,8 @@ test "the reason under a card is true, for any three small limits" {
         cards: limits.map(cents => visa(Money.units(cents))),
       }
 
-      (_, new_paper) = check_rows(sale, 0.01, 0.03)
-      others_first += new_paper.others_first.size
+      (_, new_rows) = check_rows(sale, 0.01, 0.03)
+      others_first += new_rows.others_first.size
     }
   }
 

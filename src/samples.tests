@@ -117,8 +117,8 @@ pub fn any_voucher(most_cents: FewCents, edit rng: random.Rng) -> DrawnVoucher {
   DrawnVoucher { cents: rng.below(most_cents + 1), covers, excludes: any_good(edit rng) }
 }
 
-// The vouchers are worth about as much as the goods, which is when the old routine loses most
-// often.
+// The vouchers are worth about as much as the goods, which is when the old routine most often
+// overcharges.
 fn close_basket(edit rng: random.Rng) -> DrawnBasket {
   var items = List<DrawnItem>(), vouchers = List<DrawnVoucher>(), limits = List<FewCents>()
   for _ in 0..7 {

@@ -54,7 +54,8 @@ test "the largest limits don't overflow" {
   expect charged(1, [most, most, most]) == [0, 0, 0]
 }
 
-// The ticket's rule, in cents, for one order of the cards.
+// A slow model, in cents, of one order of the cards. Each pays what's owed, up to its limit, or is
+// passed over if that's less than the minimum.
 fn model(due: Int, limits: [Int], minimum: Int) -> List<Int> {
   [limit, ..] = limits else return []
   charge = if due < minimum or limit < minimum { 0 } else { min(due, limit) }
@@ -68,7 +69,7 @@ fn every_order(count: Int) -> List<List<Int>> {
   })
 }
 
-// Returns whether the order of the cards matters to the ticket's rule.
+// Returns whether the model's total depends on the order of the cards.
 fn check_every_order(due: Int, limits: [Int], minimum: Int, cash: Cash) -> Bool {
   orders = every_order(limits.size)
   outcomes = orders.map(order => {

@@ -3,7 +3,7 @@
 set -eu
 
 # Prints $1 baskets, each with $2 lines of milk and as many of bread. Each grocery voucher is
-# scanned before any dairy voucher, so the old routine loses all of the dairy vouchers.
+# scanned before any dairy voucher, so the old routine leaves the dairy vouchers unused.
 baskets() {
   awk -v count="$1" -v pairs="$2" '
     function repeat(first, second,    i) {
@@ -33,8 +33,8 @@ test "$(tail -n 1 out)" = 'Overcharged: 1 of 1 basket, by 500.00 in all.'
 # Prints one basket of $1 items in ten categories, and $2 vouchers that are worth as much in all.
 # The items cost 1.00 on average, and are scanned a category at a time. The vouchers come in ten
 # batches, and $3 says what those cover:
-#   nested: all ten categories, then the first nine, and so on. The old routine loses half of them.
-#   chain: two neighboring categories each, and last just the first. It loses that last batch.
+#   nested: all ten categories, then the first nine, and so on. The old routine leaves half unused.
+#   chain: two neighboring categories each, and last just the first. It leaves that last batch unused.
 crowded_basket() {
   awk -v items="$1" -v vouchers="$2" -v shape="$3" '
     function cents(i,    size, at) {
@@ -72,8 +72,8 @@ for size in "10000 1000" "200000 10" "1000 5000"; do
     crowded_basket "$1" "$2" "$shape" > in
     timeout 20 "$PROGRAM" in > out || { echo "$size $shape: too slow, or failed"; exit 1; }
 
-    if [ "$shape" = nested ]; then lost=$(($1 / 2)); else lost=$(($1 / 10)); fi
-    test "$(tail -n 1 out)" = "Overcharged: 1 of 1 basket, by $lost.00 in all."
+    if [ "$shape" = nested ]; then unused=$(($1 / 2)); else unused=$(($1 / 10)); fi
+    test "$(tail -n 1 out)" = "Overcharged: 1 of 1 basket, by $unused.00 in all."
   done
 done
 
