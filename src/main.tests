@@ -14,20 +14,40 @@ fn refusal(message: Str) -> CommandResult {
   CommandResult { exit_code: 1, stderr: "split-payments: {message}\n" }
 }
 
+fn expect_report(options: Str, input: Str, stdout: Str) {
+  with_tool(() => {
+    expect run_command(options, input: input) == CommandResult { stdout }
+  })
+}
+
+// What's printed for a basket whose two receipts both have these rows.
+fn same_receipts(id: Str, rows: Str) -> Text {
+  "Basket {id}\n\nOld receipt\n{rows}\n\nNew receipt\n{rows}\n\n"
+    + "The old routine demanded nothing more.\n\n"
+}
+
+// Checks the whole report on baskets that have no paper, and whose two receipts are the same. Each
+// comes with its rows.
+fn expect_same_receipts(options: Str, cases: [(Basket, Str)]) {
+  sections = cases.map(((sale, rows)) => same_receipts(sale.id, rows))
+  summary = "Overcharged: 0 of {cases.size.with_noun("basket", "baskets")}, by 0.00 in all.\n"
+  expect_report(options, json.encode(cases.map(((sale, _)) => sale)), sections.join("") + summary)
+}
+
 // A file of one basket, which has one item with these fields beside its name and category.
 fn with_item(fields: Str) -> Text {
   `[{"id": "7", "items": [{"name": "Milk", "category": "dairy", ` + fields + `}]}]`
 }
 
 test "a basket is priced" with scenarios {
-  with_tool(() => {
-    receipt = "  Milk x2        2.50\n  Total          2.50\n  Left to pay    2.50\n"
-    expect run_command("", input: with_item(`"price": 1.25, "quantity": 2`)) == CommandResult {
-      stdout: "Basket 7\n\nOld receipt\n{receipt}\nNew receipt\n{receipt}\n"
-        + "The old routine demanded nothing more.\n\n"
-        + "Overcharged: 0 of 1 basket, by 0.00 in all.\n",
-    }
-  })
+  rows = """
+      Milk x2        2.50
+      Total          2.50
+      Left to pay    2.50
+    """
+
+  summary = "Overcharged: 0 of 1 basket, by 0.00 in all.\n"
+  expect_report("", with_item(`"price": 1.25, "quantity": 2`), same_receipts("7", rows) + summary)
 }
 
 test "an item that makes no sense is refused" with scenarios {
@@ -244,7 +264,7 @@ test "a near miss that decides nothing is taken as it is" with scenarios {
   var sale = meal("2005", "Beer", "drinks", "drinks", ["beer", "Beer", "Rosé", "wine", "Cider"])
   sale.items.push(Item { name: "Rose", category: "drinks", price: 2 })
   sale.items.push(Item { name: "Wine", category: "cellar", price: 6 })
-  receipt = """
+  rows = """
       Beer                     4.00
       Rose                     2.00
       Wine                     6.00
@@ -253,16 +273,9 @@ test "a near miss that decides nothing is taken as it is" with scenarios {
         for Rose        2.00
         unused          3.00
       Left to pay             10.00
-
     """
 
-  with_tool(() => {
-    expect run_command("", input: json.encode([sale])) == CommandResult {
-      stdout: "Basket 2005\n\nOld receipt\n{receipt}\nNew receipt\n{receipt}\n"
-        + "The old routine demanded nothing more.\n\n"
-        + "Overcharged: 0 of 1 basket, by 0.00 in all.\n",
-    }
-  })
+  expect_same_receipts("", [(sale, rows)])
 }
 
 test "an exclusion that only reads the same as an item doesn't apply" with scenarios {
@@ -326,12 +339,6 @@ test "a basket may have 12 paper vouchers, beside any number of balances" with s
     // Even one that could pay nothing counts.
     full.vouchers.push(paper_dairy(0))
     expect_refusal([gum("1"), full], "basket 3006: {message}")
-  })
-}
-
-fn expect_report(options: Str, input: Str, stdout: Str) {
-  with_tool(() => {
-    expect run_command(options, input: input) == CommandResult { stdout }
   })
 }
 
@@ -683,10 +690,7 @@ test "vouchers that aren't paper are balances" with scenarios {
       \{"name": "Dairy", "value": 3, "covers": ["dairy"]}]}]
     """
 
-  expected = """
-    Basket 3009
-
-    Old receipt
+  rows = """
       Milk                         3.00
       Total                        3.00
       Voucher 1 (Benefit)         -3.00
@@ -695,24 +699,10 @@ test "vouchers that aren't paper are balances" with scenarios {
       Voucher 2 (Dairy)            0.00
         unused              3.00
       Left to pay                  0.00
-
-    New receipt
-      Milk                         3.00
-      Total                        3.00
-      Voucher 1 (Benefit)         -3.00
-        for Milk            3.00
-        unused             77.00
-      Voucher 2 (Dairy)            0.00
-        unused              3.00
-      Left to pay                  0.00
-
-    The old routine demanded nothing more.
-
-    Overcharged: 0 of 1 basket, by 0.00 in all.
-
     """
 
-  expect_report("", input, expected)
+  summary = "Overcharged: 0 of 1 basket, by 0.00 in all.\n"
+  expect_report("", input, same_receipts("3009", rows) + summary)
 }
 
 test "the card minimum has to be a whole number of coins, and can't be negative" with scenarios {
@@ -747,21 +737,14 @@ test "with a card minimum, order doesn't change the new receipt's figures" with 
 }
 
 test "a card pays from the minimum up, and otherwise cash does, or nothing" with scenarios {
-  sales: List<Basket> = [
-    Basket {
-      id: "4001",
-      items: [item("Sandwich", "deli", 4.99)],
-      cards: [card("Visa", 50)],
-      cash: 10,
-    },
-    Basket { id: "4002", items: [item("Salad", "deli", 5)], cards: [card("Visa", 50)] },
-    Basket { id: "4003", items: [item("Coffee", "drinks", 3.22)], cards: [card("Visa", 50)] },
-  ]
+  sandwich = Basket {
+    id: "4001",
+    items: [item("Sandwich", "deli", 4.99)],
+    cards: [card("Visa", 50)],
+    cash: 10,
+  }
 
-  expected = """
-    Basket 4001
-
-    Old receipt
+  sandwich_rows = """
       Sandwich                  4.99
       Total                     4.99
       Card (Visa)               0.00
@@ -770,133 +753,76 @@ test "a card pays from the minimum up, and otherwise cash does, or nothing" with
       Cash                    -10.00
       Change                    5.00
       Left to pay               0.00
-
-    New receipt
-      Sandwich                  4.99
-      Total                     4.99
-      Card (Visa)               0.00
-        minimum charge  5.00
-      Cash rounding             0.01
-      Cash                    -10.00
-      Change                    5.00
-      Left to pay               0.00
-
-    The old routine demanded nothing more.
-
-    Basket 4002
-
-    Old receipt
-      Salad           5.00
-      Total           5.00
-      Card (Visa)    -5.00
-      Left to pay     0.00
-
-    New receipt
-      Salad           5.00
-      Total           5.00
-      Card (Visa)    -5.00
-      Left to pay     0.00
-
-    The old routine demanded nothing more.
-
-    Basket 4003
-
-    Old receipt
-      Coffee                  3.22
-      Total                   3.22
-      Card (Visa)             0.00
-        minimum charge  5.00
-      Left to pay             3.22
-
-    New receipt
-      Coffee                  3.22
-      Total                   3.22
-      Card (Visa)             0.00
-        minimum charge  5.00
-      Left to pay             3.22
-
-    The old routine demanded nothing more.
-
-    Overcharged: 0 of 3 baskets, by 0.00 in all.
-
     """
 
-  expect_report("--card-minimum 5.00", json.encode(sales), expected)
+  salad = Basket { id: "4002", items: [item("Salad", "deli", 5)], cards: [card("Visa", 50)] }
+  salad_rows = """
+      Salad           5.00
+      Total           5.00
+      Card (Visa)    -5.00
+      Left to pay     0.00
+    """
+
+  coffee = Basket { id: "4003", items: [item("Coffee", "drinks", 3.22)], cards: [card("Visa", 50)] }
+  coffee_rows = """
+      Coffee                  3.22
+      Total                   3.22
+      Card (Visa)             0.00
+        minimum charge  5.00
+      Left to pay             3.22
+    """
+
+  expect_same_receipts("--card-minimum 5.00", [
+    (sandwich, sandwich_rows),
+    (salad, salad_rows),
+    (coffee, coffee_rows),
+  ])
 }
 
 test "a card whose limit is below the minimum is passed over" with scenarios {
-  sales: List<Basket> = [
-    Basket {
-      id: "4004",
-      items: [item("Wine", "drinks", 12.40)],
-      cards: [card("Prepaid", 3), card("Visa", 50)],
-    },
-    Basket { id: "4005", items: [item("Pizza", "deli", 7.03)], cards: [card("Visa", 5)], cash: 5 },
-  ]
+  wine = Basket {
+    id: "4004",
+    items: [item("Wine", "drinks", 12.40)],
+    cards: [card("Prepaid", 3), card("Visa", 50)],
+  }
 
-  expected = """
-    Basket 4004
-
-    Old receipt
+  wine_rows = """
       Wine                     12.40
       Total                    12.40
       Card (Prepaid)            0.00
         minimum charge  5.00
       Card (Visa)             -12.40
       Left to pay               0.00
-
-    New receipt
-      Wine                     12.40
-      Total                    12.40
-      Card (Prepaid)            0.00
-        minimum charge  5.00
-      Card (Visa)             -12.40
-      Left to pay               0.00
-
-    The old routine demanded nothing more.
-
-    Basket 4005
-
-    Old receipt
-      Pizza             7.03
-      Total             7.03
-      Card (Visa)      -5.00
-      Cash rounding     0.02
-      Cash             -5.00
-      Change            2.95
-      Left to pay       0.00
-
-    New receipt
-      Pizza             7.03
-      Total             7.03
-      Card (Visa)      -5.00
-      Cash rounding     0.02
-      Cash             -5.00
-      Change            2.95
-      Left to pay       0.00
-
-    The old routine demanded nothing more.
-
-    Overcharged: 0 of 2 baskets, by 0.00 in all.
-
     """
 
-  expect_report("--card-minimum 5.00", json.encode(sales), expected)
+  pizza = Basket {
+    id: "4005",
+    items: [item("Pizza", "deli", 7.03)],
+    cards: [card("Visa", 5)],
+    cash: 5,
+  }
+
+  pizza_rows = """
+      Pizza             7.03
+      Total             7.03
+      Card (Visa)      -5.00
+      Cash rounding     0.02
+      Cash             -5.00
+      Change            2.95
+      Left to pay       0.00
+    """
+
+  expect_same_receipts("--card-minimum 5.00", [(wine, wine_rows), (pizza, pizza_rows)])
 }
 
 test "a card that would have paid nothing anyway has no minimum's row" with scenarios {
-  sales: List<Basket> = [
-    Basket {
-      id: "4006",
-      items: [item("Charcoal", "household", 20)],
-      cards: [card("Empty", 0), card("Debit", 8), card("Visa", 50), card("Spare", 50)],
-    },
-  ]
+  sale = Basket {
+    id: "4006",
+    items: [item("Charcoal", "household", 20)],
+    cards: [card("Empty", 0), card("Debit", 8), card("Visa", 50), card("Spare", 50)],
+  }
 
-  expected = """
-    Basket 4006
-
-    Old receipt
+  rows = """
       Charcoal         20.00
       Total            20.00
       Card (Empty)      0.00
@@ -904,23 +830,9 @@ test "a card that would have paid nothing anyway has no minimum's row" with scen
       Card (Visa)     -12.00
       Card (Spare)      0.00
       Left to pay       0.00
-
-    New receipt
-      Charcoal         20.00
-      Total            20.00
-      Card (Empty)      0.00
-      Card (Debit)     -8.00
-      Card (Visa)     -12.00
-      Card (Spare)      0.00
-      Left to pay       0.00
-
-    The old routine demanded nothing more.
-
-    Overcharged: 0 of 1 basket, by 0.00 in all.
-
     """
 
-  expect_report("--card-minimum 5.00", json.encode(sales), expected)
+  expect_same_receipts("--card-minimum 5.00", [(sale, rows)])
 }
 
 test "a card can reach the minimum on the old receipt alone" with scenarios {
@@ -1037,14 +949,14 @@ test "vouchers don't hold back to help a card reach the minimum" with scenarios 
 }
 
 test "the minimum can be any multiple of the coin that's named" with scenarios {
-  sales: List<Basket> = [
-    Basket { id: "4010", items: [item("Tea", "drinks", 2.51)], cards: [card("Visa", 50)], cash: 3 },
-  ]
+  sale = Basket {
+    id: "4010",
+    items: [item("Tea", "drinks", 2.51)],
+    cards: [card("Visa", 50)],
+    cash: 3,
+  }
 
-  expected = """
-    Basket 4010
-
-    Old receipt
+  rows = """
       Tea                      2.51
       Total                    2.51
       Card (Visa)              0.00
@@ -1053,68 +965,31 @@ test "the minimum can be any multiple of the coin that's named" with scenarios {
       Cash                    -3.00
       Change                   0.49
       Left to pay              0.00
-
-    New receipt
-      Tea                      2.51
-      Total                    2.51
-      Card (Visa)              0.00
-        minimum charge  2.52
-      Cash rounding            0.00
-      Cash                    -3.00
-      Change                   0.49
-      Left to pay              0.00
-
-    The old routine demanded nothing more.
-
-    Overcharged: 0 of 1 basket, by 0.00 in all.
-
     """
 
-  expect_report("--card-minimum 2.52 --coin 0.01", json.encode(sales), expected)
+  expect_same_receipts("--card-minimum 2.52 --coin 0.01", [(sale, rows)])
 }
 
 test "a minimum of 0.00 lets a card pay a cent" with scenarios {
-  sales: List<Basket> = [
-    Basket { id: "4011", items: [item("Mint", "sweets", 0.01)], cards: [card("Visa", 50)] },
-  ]
-
-  expected = """
-    Basket 4011
-
-    Old receipt
+  sale = Basket { id: "4011", items: [item("Mint", "sweets", 0.01)], cards: [card("Visa", 50)] }
+  rows = """
       Mint            0.01
       Total           0.01
       Card (Visa)    -0.01
       Left to pay     0.00
-
-    New receipt
-      Mint            0.01
-      Total           0.01
-      Card (Visa)    -0.01
-      Left to pay     0.00
-
-    The old routine demanded nothing more.
-
-    Overcharged: 0 of 1 basket, by 0.00 in all.
-
     """
 
-  expect_report("--card-minimum 0", json.encode(sales), expected)
+  expect_same_receipts("--card-minimum 0", [(sale, rows)])
 }
 
 test "a card that could have paid the minimum says that other cards went first" with scenarios {
-  sales: List<Basket> = [
-    Basket {
-      id: "1",
-      items: [item("Charger", "electronics", 42)],
-      cards: [card("Gift A", 20), card("Gift B", 20), card("Visa", 100)],
-    },
-  ]
+  sale = Basket {
+    id: "1",
+    items: [item("Charger", "electronics", 42)],
+    cards: [card("Gift A", 20), card("Gift B", 20), card("Visa", 100)],
+  }
 
-  expected = """
-    Basket 1
-
-    Old receipt
+  rows = """
       Charger                      42.00
       Total                        42.00
       Card (Gift A)                 0.00
@@ -1123,37 +998,15 @@ test "a card that could have paid the minimum says that other cards went first" 
         other cards went first
       Card (Visa)                 -42.00
       Left to pay                   0.00
-
-    New receipt
-      Charger                      42.00
-      Total                        42.00
-      Card (Gift A)                 0.00
-        other cards went first
-      Card (Gift B)                 0.00
-        other cards went first
-      Card (Visa)                 -42.00
-      Left to pay                   0.00
-
-    The old routine demanded nothing more.
-
-    Overcharged: 0 of 1 basket, by 0.00 in all.
-
     """
 
-  expect_report("--card-minimum 5.00", json.encode(sales), expected)
+  expect_same_receipts("--card-minimum 5.00", [(sale, rows)])
 }
 
 test "the minimum is the reason only if the cards above leave less than it" with scenarios {
   items = [item("Umbrella", "household", 12)]
-  sales: List<Basket> = [
-    Basket { id: "2", items, cards: [card("Gift", 6), card("Visa", 10)], cash: 5 },
-    Basket { id: "3", items, cards: [card("Gift", 8), card("Visa", 8)], cash: 5 },
-  ]
-
-  expected = """
-    Basket 2
-
-    Old receipt
+  uneven = Basket { id: "2", items, cards: [card("Gift", 6), card("Visa", 10)], cash: 5 }
+  uneven_rows = """
       Umbrella                     12.00
       Total                        12.00
       Card (Gift)                   0.00
@@ -1163,72 +1016,38 @@ test "the minimum is the reason only if the cards above leave less than it" with
       Cash                         -5.00
       Change                        3.00
       Left to pay                   0.00
-
-    New receipt
-      Umbrella                     12.00
-      Total                        12.00
-      Card (Gift)                   0.00
-        other cards went first
-      Card (Visa)                 -10.00
-      Cash rounding                 0.00
-      Cash                         -5.00
-      Change                        3.00
-      Left to pay                   0.00
-
-    The old routine demanded nothing more.
-
-    Basket 3
-
-    Old receipt
-      Umbrella                12.00
-      Total                   12.00
-      Card (Gift)             -8.00
-      Card (Visa)              0.00
-        minimum charge  5.00
-      Cash rounding            0.00
-      Cash                    -5.00
-      Change                   1.00
-      Left to pay              0.00
-
-    New receipt
-      Umbrella                12.00
-      Total                   12.00
-      Card (Gift)             -8.00
-      Card (Visa)              0.00
-        minimum charge  5.00
-      Cash rounding            0.00
-      Cash                    -5.00
-      Change                   1.00
-      Left to pay              0.00
-
-    The old routine demanded nothing more.
-
-    Overcharged: 0 of 2 baskets, by 0.00 in all.
-
     """
 
-  expect_report("--card-minimum 5.00", json.encode(sales), expected)
+  even = Basket { id: "3", items, cards: [card("Gift", 8), card("Visa", 8)], cash: 5 }
+  even_rows = """
+      Umbrella                12.00
+      Total                   12.00
+      Card (Gift)             -8.00
+      Card (Visa)              0.00
+        minimum charge  5.00
+      Cash rounding            0.00
+      Cash                    -5.00
+      Change                   1.00
+      Left to pay              0.00
+    """
+
+  expect_same_receipts("--card-minimum 5.00", [(uneven, uneven_rows), (even, even_rows)])
 }
 
 test "a limit of exactly the minimum meets it" with scenarios {
-  sales: List<Basket> = [
-    Basket {
-      id: "4",
-      items: [item("Batteries", "household", 8)],
-      cards: [
-        card("Empty", 0),
-        card("Gift A", 4.99),
-        card("Gift B", 5),
-        card("Visa", 50),
-        card("Gift C", 4),
-      ],
-    },
-  ]
+  sale = Basket {
+    id: "4",
+    items: [item("Batteries", "household", 8)],
+    cards: [
+      card("Empty", 0),
+      card("Gift A", 4.99),
+      card("Gift B", 5),
+      card("Visa", 50),
+      card("Gift C", 4),
+    ],
+  }
 
-  expected = """
-    Basket 4
-
-    Old receipt
+  rows = """
       Batteries                        8.00
       Total                            8.00
       Card (Empty)                     0.00
@@ -1239,26 +1058,9 @@ test "a limit of exactly the minimum meets it" with scenarios {
       Card (Visa)                     -8.00
       Card (Gift C)                    0.00
       Left to pay                      0.00
-
-    New receipt
-      Batteries                        8.00
-      Total                            8.00
-      Card (Empty)                     0.00
-      Card (Gift A)                    0.00
-        minimum charge          5.00
-      Card (Gift B)                    0.00
-        other cards went first
-      Card (Visa)                     -8.00
-      Card (Gift C)                    0.00
-      Left to pay                      0.00
-
-    The old routine demanded nothing more.
-
-    Overcharged: 0 of 1 basket, by 0.00 in all.
-
     """
 
-  expect_report("--card-minimum 5.00", json.encode(sales), expected)
+  expect_same_receipts("--card-minimum 5.00", [(sale, rows)])
 }
 
 test "each receipt has its own reason for a card" with scenarios {
@@ -1368,30 +1170,13 @@ test "goods that differ by a space or a character that can't be seen are numbere
 
 test "labels read the same whatever their case or spacing, and with their quantities"
     with scenarios {
-  sales: List<Basket> = [
-    Basket {
-      id: "9",
-      items: [
-        item("Ham Roll", "deli", 2),
-        item("Tea", "drinks", 1.50),
-        item("ham  roll", "deli", 3),
-      ],
-      cash: 10,
-    },
-    Basket {
-      id: "10",
-      items: [
-        Item { ..item("Yogurt", "dairy", 1), quantity: 4 },
-        item("Yogurt\u{a0}x4", "dairy", 3.50),
-      ],
-      cash: 10,
-    },
-  ]
+  rolls = Basket {
+    id: "9",
+    items: [item("Ham Roll", "deli", 2), item("Tea", "drinks", 1.50), item("ham  roll", "deli", 3)],
+    cash: 10,
+  }
 
-  expected = """
-    Basket 9
-
-    Old receipt
+  rolls_rows = """
       Item 1 (Ham Roll)       2.00
       Item 2 (Tea)            1.50
       Item 3 (ham  roll)      3.00
@@ -1400,46 +1185,28 @@ test "labels read the same whatever their case or spacing, and with their quanti
       Cash                  -10.00
       Change                  3.50
       Left to pay             0.00
-
-    New receipt
-      Item 1 (Ham Roll)       2.00
-      Item 2 (Tea)            1.50
-      Item 3 (ham  roll)      3.00
-      Total                   6.50
-      Cash rounding           0.00
-      Cash                  -10.00
-      Change                  3.50
-      Left to pay             0.00
-
-    The old routine demanded nothing more.
-
-    Basket 10
-
-    Old receipt
-      Item 1 (Yogurt x4)      4.00
-      Item 2 (Yogurt\u{a0}x4)      3.50
-      Total                   7.50
-      Cash rounding           0.00
-      Cash                  -10.00
-      Change                  2.50
-      Left to pay             0.00
-
-    New receipt
-      Item 1 (Yogurt x4)      4.00
-      Item 2 (Yogurt\u{a0}x4)      3.50
-      Total                   7.50
-      Cash rounding           0.00
-      Cash                  -10.00
-      Change                  2.50
-      Left to pay             0.00
-
-    The old routine demanded nothing more.
-
-    Overcharged: 0 of 2 baskets, by 0.00 in all.
-
     """
 
-  expect_report("", json.encode(sales), expected)
+  yogurts = Basket {
+    id: "10",
+    items: [
+      Item { ..item("Yogurt", "dairy", 1), quantity: 4 },
+      item("Yogurt\u{a0}x4", "dairy", 3.50),
+    ],
+    cash: 10,
+  }
+
+  yogurts_rows = """
+      Item 1 (Yogurt x4)      4.00
+      Item 2 (Yogurt\u{a0}x4)      3.50
+      Total                   7.50
+      Cash rounding           0.00
+      Cash                  -10.00
+      Change                  2.50
+      Left to pay             0.00
+    """
+
+  expect_same_receipts("", [(rolls, rolls_rows), (yogurts, yogurts_rows)])
 }
 
 test "a missing space can be seen, and the same goods twice need no numbers" with scenarios {
@@ -1449,7 +1216,7 @@ test "a missing space can be seen, and the same goods twice need no numbers" wit
     Basket { id: "12", items: [roll, roll], cash: 5 },
   ]
 
-  expected = """
+  different = """
     Basket 11
 
     Old receipt
@@ -1476,31 +1243,19 @@ test "a missing space can be seen, and the same goods twice need no numbers" wit
       Voucher 1 (Meal) spent 2.00 on Ham Roll, which other vouchers could pay. It now spends 2.00 on HamRoll instead.
       Voucher 2 (Deli) had 2.00 to spare once its goods were paid for. It now spends 2.00 on Ham Roll instead.
 
-    Basket 12
-
-    Old receipt
-      Ham\u{a0}Roll          2.00
-      Ham\u{a0}Roll          2.00
-      Total             4.00
-      Cash rounding     0.00
-      Cash             -5.00
-      Change            1.00
-      Left to pay       0.00
-
-    New receipt
-      Ham\u{a0}Roll          2.00
-      Ham\u{a0}Roll          2.00
-      Total             4.00
-      Cash rounding     0.00
-      Cash             -5.00
-      Change            1.00
-      Left to pay       0.00
-
-    The old routine demanded nothing more.
-
-    Overcharged: 1 of 2 baskets, by 2.00 in all.
 
     """
 
-  expect_report("", json.encode(sales), expected)
+  twice = """
+      Ham\u{a0}Roll          2.00
+      Ham\u{a0}Roll          2.00
+      Total             4.00
+      Cash rounding     0.00
+      Cash             -5.00
+      Change            1.00
+      Left to pay       0.00
+    """
+
+  summary = "Overcharged: 1 of 2 baskets, by 2.00 in all.\n"
+  expect_report("", json.encode(sales), different + same_receipts("12", twice) + summary)
 }
