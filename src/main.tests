@@ -1,14 +1,11 @@
 // These tests run the real main, and the real C code, on a simulated machine.
 import json
-import random
 import server/scenarios { CommandResult, run_command }
 import ./basket { Basket, Item, Voucher }
-import ./comparison { Comparison }
-import ./money { Money }
-import ./printed { PrintedReceipt }
-import ./samples { DrawnBasket, balance, card, dairy, item, paper, paper_dairy }
+import ./printed
+import ./samples { balance, card, dairy, item, paper, paper_dairy }
 
-fn with_tool(scene: fn()) { scenarios.run(main, autostart: false, scene) }
+pub fn with_tool(scene: fn()) { scenarios.run(main, autostart: false, scene) }
 
 fn refusal(message: Str) -> CommandResult {
   CommandResult { exit_code: 1, stderr: "split-payments: {message}\n" }
@@ -115,92 +112,6 @@ test "a misspelled exclusion is refused, and not ignored" with scenarios {
   with_tool(() => {
     expect run_command("", input: input)
       == refusal(`"[0].vouchers[0]": line 1: exclude isn't allowed here. Did you mean excludes?`)
-  })
-}
-
-fn print_receipts(sale: Basket, coin: Coin, options: Str = "") -> (PrintedReceipt, PrintedReceipt) {
-  ran = run_command("--coin {coin} {options}", input: "[{json.encode(sale)}]")
-  expect ran.exit_code == 0 and ran.stderr == ""
-  printed.read_receipts(ran.stdout)
-}
-
-fn rescanned(sale: Basket, edit rng: random.Rng) -> Basket {
-  var other = sale
-  rng.shuffle(edit other.items)
-  rng.shuffle(edit other.vouchers)
-  rng.shuffle(edit other.cards)
-  other
-}
-
-// Order may change which voucher or card pays, but nothing else on the new receipt. Returns whether
-// it changed what the old receipt cost.
-fn check_rescan(drawn: DrawnBasket, edit rng: random.Rng) -> Bool {
-  sale = drawn.basket()
-  (old_a, a) = print_receipts(sale, drawn.coin())
-  (old_b, b) = print_receipts(rescanned(sale, edit rng), drawn.coin())
-  expect a.goods.sorted_by(row => (row.label, row.amount))
-    == b.goods.sorted_by(row => (row.label, row.amount))
-  expect a.vouchers.sum(voucher => voucher.paid) == b.vouchers.sum(voucher => voucher.paid)
-  expect a.vouchers.sum(voucher => voucher.unused) == b.vouchers.sum(voucher => voucher.unused)
-  expect a.cards.sum(row => row.amount) == b.cards.sum(row => row.amount)
-  expect (a.total, a.rounding, a.cash, a.change, a.left_to_pay)
-    == (b.total, b.rounding, b.cash, b.change, b.left_to_pay)
-
-  // The figures that agree are also the ones that the claims are about.
-  proved = Comparison.of(sale, drawn.coin()).new_receipt.cash
-  expect (a.rounding, a.change, a.left_to_pay)
-    == (proved.rounding, proved.change, proved.left_to_pay)
-
-  old_a.cost() != old_b.cost()
-}
-
-test "a basket prints the same figures in any order" (drawn: DrawnBasket, seed: u64)
-    with scenarios {
-  with_tool(() => {
-    var rng = random.new(seed)
-    _ = check_rescan(drawn, edit rng)
-  })
-}
-
-test "the new receipt's figures stay the same where order changes the old one's" with scenarios {
-  with_tool(() => {
-    var rng = random.new(2), changed = 0
-    for drawn in samples.close_baskets(200) {
-      if check_rescan(drawn, edit rng) { changed += 1 }
-    }
-
-    expect changed >= 50
-  })
-}
-
-// What's lost, what's handed back, and what the balances pay, which the sale tells from its paper.
-fn paper_totals(receipt: PrintedReceipt, sale: Basket) -> (Money, Money, Money) {
-  var by_balances: Money = 0
-  for at, voucher in sale.vouchers {
-    if not voucher.paper { by_balances += receipt.vouchers[at].paid }
-  }
-
-  (
-    receipt.vouchers.sum(shown => shown.lost),
-    receipt.vouchers.sum(shown => shown.handed_back),
-    by_balances,
-  )
-}
-
-test "order doesn't change what the new receipt loses, or what the balances pay" with scenarios {
-  with_tool(() => {
-    var rng = random.new(7), changed = 0
-    for drawn in samples.close_baskets(200) {
-      sale = samples.with_paper(drawn.basket(), edit rng)
-      other = rescanned(sale, edit rng)
-      (old_a, a) = print_receipts(sale, drawn.coin())
-      (old_b, b) = print_receipts(other, drawn.coin())
-      expect paper_totals(a, sale) == paper_totals(b, other) and a.cost() == b.cost()
-      expect paper_totals(a, sale).0 <= paper_totals(old_a, sale).0
-      if paper_totals(old_a, sale) != paper_totals(old_b, other) { changed += 1 }
-    }
-
-    expect changed >= 50
   })
 }
 
@@ -719,20 +630,6 @@ test "the card minimum has to be a whole number of coins, and can't be negative"
     }
 
     expect run_command("--help").stdout.contains("--card-minimum AMOUNT")
-  })
-}
-
-test "with a card minimum, order doesn't change the new receipt's figures" with scenarios {
-  with_tool(() => {
-    var rng = random.new(10)
-    for drawn in samples.close_baskets(200) {
-      sale = samples.with_cards(drawn.basket(), edit rng)
-      options = "--card-minimum {drawn.coin() * rng.between(1, 3)}"
-      (_, a) = print_receipts(sale, drawn.coin(), options)
-      (_, b) = print_receipts(rescanned(sale, edit rng), drawn.coin(), options)
-      expect (a.cost(), a.rounding, a.change, a.left_to_pay)
-        == (b.cost(), b.rounding, b.change, b.left_to_pay)
-    }
   })
 }
 
