@@ -32,6 +32,8 @@ pub fn visa(limit: Amount) -> Card { card("Visa", limit) }
 
 pub fn share(voucher: Size, line: Size, amount: Amount) -> Share { Share { voucher, line, amount } }
 
+pub fn gum(id: Str) -> Basket { Basket { id, items: [item("Gum", "sweets", 1)] } }
+
 // If a grocery voucher is scanned first, the old routine spends it on the milk, and a dairy voucher
 // then has nothing to pay for.
 pub fn milk_and_bread(
