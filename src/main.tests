@@ -1,7 +1,7 @@
 // These tests run the real main, and the real C code, on a simulated machine.
 import json
 import server/scenarios { CommandResult, run_command }
-import ./basket { Basket, Item, Voucher }
+import ./basket { Basket }
 import ./printed
 import ./samples { gum }
 
@@ -71,7 +71,7 @@ test "a missing file is reported" with scenarios {
   })
 }
 
-const sample: [u8] = embed "../examples/baskets.json"
+pub const sample: [u8] = embed "../examples/baskets.json"
 
 test "the sample's overcharged basket is found" with scenarios {
   scenarios.run(main, autostart: false, files: [("in", sample.utf8_lossy())], () => {
@@ -115,114 +115,10 @@ test "a misspelled exclusion is refused, and not ignored" with scenarios {
   })
 }
 
-// A basket of one item and one voucher.
-fn meal(id: Str, name: Str, category: Str, covers: Str, excludes: List<Text>) -> Basket {
-  Basket {
-    id,
-    items: [Item { name, category, price: 4 }],
-    vouchers: [Voucher { name: "Meal", value: 5, covers: [covers], excludes }],
-  }
-}
-
 pub fn expect_refusal(baskets: List<Basket>, message: Str) {
   for options in ["", "--overcharged"] {
     expect run_command(options, input: json.encode(baskets)) == refusal(message)
   }
-}
-
-const hint = " (check case, outer whitespace and how accents are encoded)"
-
-test "an exclusion that nearly matches an item is refused" with scenarios {
-  with_tool(() => {
-    expect_refusal(
-      [meal("2001", "Beer", "drinks", "drinks", ["beer"])],
-      `basket 2001: Voucher 1 (Meal) excludes "beer", but an item has "Beer"` + hint,
-    )
-
-    expect_refusal(
-      [meal("2001", "Beer", "drinks", "drinks", ["Cider", "Beer "])],
-      `basket 2001: Voucher 1 (Meal) excludes "Beer ", but an item has "Beer"` + hint,
-    )
-
-    expect_refusal(
-      [meal("2003", "Ros\u{e9}", "drinks", "drinks", ["ROSE\u{301}"])],
-      "basket 2003: Voucher 1 (Meal) excludes \"ROSE\u{301}\", but an item has \"Ros\u{e9}\""
-        + hint,
-    )
-
-    // An exact match for one item doesn't excuse a near miss on another.
-    var both = meal("2004", "Beer", "drinks", "drinks", ["Beer"])
-    both.items.push(Item { name: "BEER", category: "drinks", price: 4 })
-    expect_refusal(
-      [both],
-      `basket 2004: Voucher 1 (Meal) excludes "Beer", but an item has "BEER"` + hint,
-    )
-  })
-}
-
-test "a category that nearly matches an item's refuses the whole file" with scenarios {
-  var milk = meal("2002", "Milk", "dairy", "bakery", [])
-  milk.vouchers.push(Voucher { name: "Welfare", value: 5, covers: ["fruit", "Dairy "] })
-  with_tool(() => {
-    expect_refusal(
-      basket.parse(sample) + [milk],
-      `basket 2002: Voucher 2 (Welfare) covers "Dairy ", but an item has "dairy"` + hint,
-    )
-  })
-}
-
-test "a near miss that decides nothing is taken as it is" with scenarios {
-  var sale = meal("2005", "Beer", "drinks", "drinks", ["beer", "Beer", "Rosé", "wine", "Cider"])
-  sale.items.push(Item { name: "Rose", category: "drinks", price: 2 })
-  sale.items.push(Item { name: "Wine", category: "cellar", price: 6 })
-  rows = """
-      Beer                     4.00
-      Rose                     2.00
-      Wine                     6.00
-      Total                   12.00
-      Voucher 1 (Meal)        -2.00
-        for Rose        2.00
-        unused          3.00
-      Left to pay             10.00
-    """
-
-  expect_same_receipts("", [(sale, rows)])
-}
-
-test "an exclusion that only reads the same as an item doesn't apply" with scenarios {
-  name = each("Red  Ale", "Red\u{a0}Ale", "Red Ale\u{200b}", "Red Ale\u{200f}")
-  with_tool(() => {
-    ran = run_command("", input: json.encode([meal("2006", name, "drinks", "drinks", ["Red Ale"])]))
-    expect ran.exit_code == 0 and ran.stderr == ""
-    (old_receipt, new_receipt) = printed.read_receipts(ran.stdout)
-    expect old_receipt.vouchers[0].paid == 4 and new_receipt.vouchers[0].paid == 4
-  })
-}
-
-test "an id that appears twice is refused, whether or not the contents match" with scenarios {
-  overcharged = basket.parse(sample)[0]
-  with_tool(() => {
-    expect_refusal(
-      [overcharged, gum("1043"), overcharged],
-      "basket 1042: the same id is at positions 1 and 3 in the file",
-    )
-
-    expect_refusal(
-      [gum("A7"), meal("A7", "Milk", "dairy", "dairy", [])],
-      "basket A7: the same id is at positions 1 and 2 in the file",
-    )
-  })
-}
-
-test "ids that differ at all are different sales" with scenarios {
-  with_tool(() => {
-    expect run_command("--overcharged", input: json.encode([gum("a7"), gum("A7")]))
-      == CommandResult { stdout: "Overcharged: 0 of 2 baskets, by 0.00 in all.\n" }
-
-    ids = ["a 7", "a  7", "a\u{a0}7", "a 7\u{200e}", "a 7 "]
-    expect run_command("--overcharged", input: json.encode(ids.map(id => gum(id))))
-      == CommandResult { stdout: "Overcharged: 0 of 5 baskets, by 0.00 in all.\n" }
-  })
 }
 
 test "the card minimum has to be a whole number of coins, and can't be negative" with scenarios {
