@@ -119,6 +119,39 @@ test "a minimum of 0.00 lets a card pay a cent" with scenarios {
   expect_same_receipts("--card-minimum 0", [(sale, rows)])
 }
 
+test "the highest limit goes last if only that pays everything" with scenarios {
+  no_cash = Basket {
+    id: "5007",
+    items: [item("Umbrella", "household", 12)],
+    cards: [card("Visa", 10), card("Gift", 6)],
+  }
+
+  no_cash_rows = """
+      Umbrella       12.00
+      Total          12.00
+      Card (Visa)    -6.00
+      Card (Gift)    -6.00
+      Left to pay     0.00
+    """
+
+  too_little = Basket { ..no_cash, id: "5008", cash: 1 }
+  too_little_rows = """
+      Umbrella         12.00
+      Total            12.00
+      Card (Visa)      -6.00
+      Card (Gift)      -6.00
+      Cash rounding     0.00
+      Cash             -1.00
+      Change            1.00
+      Left to pay       0.00
+    """
+
+  expect_same_receipts("--card-minimum 5.00", [
+    (no_cash, no_cash_rows),
+    (too_little, too_little_rows),
+  ])
+}
+
 test "a card can reach the minimum on the old receipt alone" with scenarios {
   sales: List<Basket> = [
     Basket {

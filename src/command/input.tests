@@ -1,7 +1,9 @@
-// Reading the baskets, and refusing a file that has a mistake.
+// Reading and pricing the baskets, and refusing a file that has a mistake.
 import server/scenarios { CommandResult, run_command }
-import ../main { expect_report, refusal, same_receipts, sample, with_tool }
+import ../basket { Basket, Item }
+import ../main { expect_report, expect_same_receipts, refusal, same_receipts, sample, with_tool }
 import ../printed
+import ../samples { balance, item, visa }
 
 // A file of one basket, which has one item with these fields beside its name and category.
 fn with_item(fields: Str) -> Text {
@@ -17,6 +19,36 @@ test "a basket is priced" with scenarios {
 
   summary = "Overcharged: 0 of 1 basket, by 0.00 in all.\n"
   expect_report("", with_item(`"price": 1.25, "quantity": 2`), same_receipts("7", rows) + summary)
+}
+
+test "discount and tax are rounded once for each line, and a voucher can pay the tax"
+    with scenarios {
+  sale = Basket {
+    id: "5001",
+    items: [
+      Item { ..item("Charger", "electronics", 10), percent_off: 25, tax_percent: 8.875 },
+      Item { ..item("Mint", "sweets", 0.10), percent_off: 5 },
+      Item { ..item("Gum", "sweets", 0.10), quantity: 2, tax_percent: 5 },
+      Item { ..item("Bag", "household", 0.25), percent_off: 100 },
+    ],
+    vouchers: [balance("Tech", 10, ["electronics"])],
+    cards: [visa(20)],
+  }
+
+  rows = """
+      Charger                  8.17
+      Mint                     0.09
+      Gum x2                   0.21
+      Bag                      0.00
+      Total                    8.47
+      Voucher 1 (Tech)        -8.17
+        for Charger     8.17
+        unused          1.83
+      Card (Visa)             -0.30
+      Left to pay              0.00
+    """
+
+  expect_same_receipts("", [(sale, rows)])
 }
 
 // This basket has every optional field, and its figures were worked out by hand.
@@ -62,4 +94,8 @@ test "a missing file is reported" with scenarios {
     expect run_command("x")
       == CommandResult { exit_code: 2, stderr: "split-payments: \"x\": no such file or folder\n" }
   })
+}
+
+test "a file of no baskets has just the summary" with scenarios {
+  expect_report("", "[]", "Overcharged: 0 of 0 baskets, by 0.00 in all.\n")
 }

@@ -144,6 +144,52 @@ test "paper that's too large is handed back" with scenarios {
   expect_report("", json.encode([sale]), expected)
 }
 
+test "of two sets that do as well, the one with the first scanned paper is taken" with scenarios {
+  sale = Basket {
+    id: "5009",
+    items: [item("Sandwich", "deli", 6)],
+    vouchers: [paper("Meal", 3, ["deli"]), paper("Meal", 6, ["deli"]), paper("Meal", 3, ["deli"])],
+  }
+
+  expected = """
+    Basket 5009
+
+    Old receipt
+      Sandwich                 6.00
+      Total                    6.00
+      Voucher 1 (Meal)        -3.00
+        for Sandwich    3.00
+      Voucher 2 (Meal)        -3.00
+        for Sandwich    3.00
+        lost            3.00
+      Voucher 3 (Meal)         0.00
+        lost            3.00
+      Left to pay              0.00
+
+    New receipt
+      Sandwich                 6.00
+      Total                    6.00
+      Voucher 1 (Meal)        -3.00
+        for Sandwich    3.00
+      Voucher 2 (Meal)         0.00
+        handed back     6.00
+      Voucher 3 (Meal)        -3.00
+        for Sandwich    3.00
+      Left to pay              0.00
+
+    The old routine demanded nothing more.
+      Voucher 2 (Meal) spent 3.00 on Sandwich, which other vouchers could pay.
+      Voucher 3 (Meal) had 3.00 to spare once its goods were paid for. It now spends 3.00 on Sandwich instead.
+    The old routine wasted 6.00 of voucher value.
+
+    Overcharged: 0 of 1 basket, by 0.00 in all.
+    Voucher value wasted: 1 of 1 basket, 6.00 in all.
+
+    """
+
+  expect_report("", json.encode([sale]), expected)
+}
+
 test "a balance pays the rest, so that no paper is lost" with scenarios {
   sale = Basket {
     id: "3003",
