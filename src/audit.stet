@@ -1,11 +1,11 @@
 // Goes through a list of baskets, and finds those where the old routine overcharged or wasted.
 import ./basket { Basket, Voucher }
+import ./cash_payment { Coin }
 import ./comparison { Comparison }
 import ./explanation
 import ./money { Amount, Money }
 import ./printing
 import ./spelling { NearMiss, has_near_miss }
-import ./tender { Coin }
 
 pub data RefusedBasket { id: Text, reason: Text }
 

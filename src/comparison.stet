@@ -1,13 +1,14 @@
 // One basket, paid for by the old routine and by the new one.
 import ./allocation { Allocation, is_allowed, lost_when_taken, paid_by_paper, paid_in_all }
 import ./basket { Basket, Share, max_paper_vouchers }
+import ./card_charges { are_charged_in_turn }
+import ./cash_payment { Cash, CashPayment, Coin, is_taken_correctly }
 import ./money { Amount, Money }
 import ./old_register { OldRegister, TotalTooLarge }
 import ./optimum
 import ./paper
 import ./pricing { are_lines_for }
 import ./receipt { Receipt, cost, due_after, loss }
-import ./tender { Cash, CashPayment, Coin, are_charged_in_turn, is_taken_correctly }
 import ./thrift { Thrift }
 
 pub table Refusal | message: Str {
@@ -39,13 +40,13 @@ spec fn is_paid_with(receipt: Receipt, sale: Basket, coin: Coin) -> Bool {
 spec fn takes_cards_then_cash(receipt: Receipt, sale: Basket, cash: Cash, minimum: Amount) -> Bool {
   due = due_after(receipt.allocation)
   charged = receipt.charges.sum(charge => charge.units)
-  limits = tender.limits_of(sale.cards)
+  limits = card_charges.limits_of(sale.cards)
   receipt.card_minimum == minimum
-    and tender.are_within_bounds(receipt.charges, limits, minimum)
-    and charged == tender.card_total(due, sale.cards, minimum, cash)
+    and card_charges.are_within_bounds(receipt.charges, limits, minimum)
+    and charged == card_charges.card_total(due, sale.cards, minimum, cash)
     and is_taken_correctly(receipt.cash, due - charged, cash.coin)
-    and (if charged == due - tender.owed_after(due, limits, minimum) {
-      tender.follow_the_order(receipt.charges, due, limits, minimum)
+    and (if charged == due - card_charges.owed_after(due, limits, minimum) {
+      card_charges.follow_the_order(receipt.charges, due, limits, minimum)
     })
     and if minimum == 0 {
       are_charged_in_turn(receipt.charges, due, sale.cards)
@@ -162,7 +163,7 @@ pub fn Comparison.of(sale: Basket, coin: Coin, card_minimum: Amount = 0) -> Comp
 
   old_receipt = Receipt(scanned, :canceled, sale.cards, cash, card_minimum)
   new_receipt = Receipt(matched.allocation, :handed_back, sale.cards, cash, card_minimum)
-  proof tender.owing_less_costs_no_more(
+  proof card_charges.owing_less_costs_no_more(
     due_after(new_receipt.allocation),
     due_after(old_receipt.allocation),
     sale.cards,
@@ -239,10 +240,10 @@ pub fn order_is_ignored(a: Basket, b: Basket, coin: Coin, card_minimum: Amount) 
   proof optimum.order_is_ignored(first.evidence.best, second.evidence.best)
   prove one.allocation.lines.sum(line => line.amount.units)
     == other.allocation.lines.sum(line => line.amount.units)
-  proof tender.order_is_ignored(a.cards, b.cards)
+  proof card_charges.order_is_ignored(a.cards, b.cards)
   prove one.charges.sum(charge => charge.units) == other.charges.sum(charge => charge.units)
   spec owed = due_after(one.allocation) - one.charges.sum(charge => charge.units)
-  proof tender.cash_is_taken_one_way(one.cash, other.cash, owed, coin)
+  proof cash_payment.cash_is_taken_one_way(one.cash, other.cash, owed, coin)
   proof thrift.order_is_ignored(first.evidence, second.evidence)
   proof_only(
     one.cash == other.cash

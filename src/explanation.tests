@@ -1,12 +1,12 @@
 import random
 import ./basket { Basket, Item, Voucher }
+import ./cash_payment { Coin }
 import ./matching
 import ./money { Money }
 import ./old_register
 import ./printed { PrintedReceipt, PrintedVoucher, Row, amount_for, read_amount }
 import ./printing
 import ./samples { DrawnBasket, Good, dairy, grocery, item, milk_and_bread, paper_dairy }
-import ./tender { Coin }
 
 fn explained(sale: Basket) -> List<Text> {
   explain(Comparison.of(sale, 0.05)).lines().map(line => "{line}")

@@ -7,8 +7,8 @@ import io
 import system
 import ./audit
 import ./basket
+import ./cash_payment { Coin }
 import ./money { Amount }
-import ./tender { Coin }
 
 // Compares how the old register and the new one take payment for each basket.
 data Options {

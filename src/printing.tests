@@ -1,9 +1,9 @@
 import random
 import ./basket { Basket, Item }
+import ./cash_payment { Coin }
 import ./money { Amount }
 import ./printed { PrintedReceipt, Row }
 import ./samples { DrawnBasket, DrawnLine, DrawnVoucher, FewCents, dairy, grocery, visa }
-import ./tender { Coin }
 
 test "both receipts show every payment" {
   sale = Basket {

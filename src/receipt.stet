@@ -1,9 +1,10 @@
 // How one basket was paid for.
 import ./allocation { Allocation, lost_when_taken, paid_in_all, spent_from, unspent_paper }
 import ./basket { Card }
+import ./card_charges
+import ./cash_payment { Cash, CashPayment }
 import ./money { Amount }
 import ./optimum { Optimum }
-import ./tender { Cash, CashPayment }
 
 // What the register does with a paper voucher that pays nothing.
 pub type IdlePaper = canceled | handed_back
@@ -59,13 +60,13 @@ pub fn Receipt.new(
   claim result.cash.handed_over == cash.amount and result.card_minimum == card_minimum
 
   spec cents_due = due_after(old allocation)
-  spec charged = tender.card_total(cents_due, cards, card_minimum, cash)
+  spec charged = card_charges.card_total(cents_due, cards, card_minimum, cash)
   claim result.charges.sum(charge => charge.units) == charged
-  claim tender.is_taken_correctly(result.cash, cents_due - charged, cash.coin)
+  claim cash_payment.is_taken_correctly(result.cash, cents_due - charged, cash.coin)
 
   due = allocation.due()
-  charges = tender.charge_cards(due, cards, card_minimum, cash)
-  payment = tender.pay_cash(due - charges.sum(), cash)
+  charges = card_charges.charge_cards(due, cards, card_minimum, cash)
+  payment = cash_payment.pay_cash(due - charges.sum(), cash)
   Receipt { allocation, idle_paper, cards, card_minimum, charges, cash: payment }
 }
 
@@ -179,5 +180,5 @@ pub proof fn order_is_ignored(
   }
 
   optimum.order_is_ignored(a, b)
-  tender.order_is_ignored(cards_a, cards_b)
+  card_charges.order_is_ignored(cards_a, cards_b)
 }

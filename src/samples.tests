@@ -1,8 +1,8 @@
 // Goods, vouchers, cards and baskets that several modules' tests use.
 import random
 import ./basket { Basket, Card, Item, Line, Share, Voucher }
+import ./cash_payment { Coin }
 import ./money { Amount, Money }
-import ./tender { Coin }
 
 pub fn item(name: Str, category: Str, price: Amount) -> Item { Item { name, category, price } }
 

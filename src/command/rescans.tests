@@ -4,12 +4,12 @@ import json
 import random
 import server/scenarios { run_command }
 import ../basket { Basket }
+import ../cash_payment { Coin }
 import ../comparison { Comparison }
 import ../main { with_tool }
 import ../money { Amount, Money }
 import ../printed { PrintedReceipt, Row }
 import ../samples { DrawnBasket }
-import ../tender { Coin }
 
 data VoucherTotals {
   paid: Money,

@@ -1,20 +1,9 @@
-// Cards and cash, which pay whatever the vouchers leave.
+// Cards, which pay after the vouchers and before cash.
 import ./basket { Card }
+import ./cash_payment { Cash, CashPayment, is_enough, is_taken_correctly, pay_cash }
 import ./money { Amount, Money }
 
-part proofs/tender
-
-// The smallest coin, which is what cash is rounded to.
-pub type Coin = Money where it > 0
-
-pub data Cash { amount: Amount, coin: Coin } where amount.units % coin.units == 0
-
-pub data CashPayment {
-  handed_over: Amount,
-  rounding: Money,  // added to what was owed
-  change: Amount,
-  left_to_pay: Amount,
-}
+part proofs/card_charges
 
 // Each card pays what the limits of the cards before it leave, up to its own.
 pub spec fn are_charged_in_turn(charges: [Amount], due: Int, cards: [Card]) -> Bool {
@@ -99,29 +88,6 @@ pub spec fn total_by_rank(due: Int, ranked: [Amount], minimum: Amount, cash: Cas
 pub spec fn card_total(due: Int, cards: [Card], minimum: Amount, cash: Cash) -> Int {
   if minimum == 0 { return min(due, cards.sum(card => card.limit.units)) }
   total_by_rank(due, highest_first(limits_of(cards)), minimum, cash)
-}
-
-// A tie goes up.
-pub spec fn is_nearest_in_coins(cents: Int, owed: Int, coin: Coin) -> Bool {
-  cents % coin.units == 0 and -coin.units < 2 * (cents - owed) <= coin.units
-}
-
-// Cash is enough if it's short by less than half a coin, as that much is rounded away.
-pub spec fn is_enough(handed_over: Amount, owed: Int, coin: Coin) -> Bool {
-  handed_over > 0 and 2 * (owed - handed_over.units) < coin.units
-}
-
-// Cash that's enough finishes the sale, and the register keeps the nearest whole number of coins to
-// what's owed. Otherwise it keeps all of the cash, and the rest stays exact.
-pub spec fn is_taken_correctly(payment: CashPayment, owed: Int, coin: Coin) -> Bool {
-  kept = payment.handed_over.units - payment.change.units
-  if is_enough(payment.handed_over, owed, coin) {
-    payment.left_to_pay == 0
-      and is_nearest_in_coins(kept, owed, coin)
-      and payment.rounding.units == kept - owed
-  } else {
-    payment.change == 0 and payment.rounding == 0 and payment.left_to_pay.units == owed - kept
-  }
 }
 
 // Charges each card in turn, up to its limit, and passes over one that would pay less than the
@@ -241,37 +207,6 @@ pub fn charge_cards(due: Amount, cards: [Card], minimum: Amount, cash: Cash) -> 
   charges
 }
 
-// What to add to reach the nearest whole number of coins. A tie goes up.
-fn rounding_for(owed: Amount, coin: Coin) -> Money {
-  claim (owed.units + result.units) % coin.units == 0
-  claim -coin.units < 2 * result.units <= coin.units
-
-  below = Money.units(owed.units % coin.units)
-  above = coin - below
-  if below < above { -below } else { above }
-}
-
-// Only cash that finishes the sale is rounded. Otherwise the rest stays exact, as a card may pay
-// it.
-pub fn pay_cash(owed: Amount, cash: Cash) -> CashPayment {
-  claim result.handed_over == cash.amount
-  claim cash.amount - result.change - result.rounding + result.left_to_pay == owed
-  claim result.change <= cash.amount
-  claim result.left_to_pay == 0 or (result.change == 0 and result.rounding == 0)
-  claim -cash.coin.units < 2 * result.rounding.units <= cash.coin.units
-  claim if cash.amount == 0 { result.left_to_pay == owed }
-  claim is_taken_correctly(result, owed.units, cash.coin)
-  claim result.change.units % cash.coin.units == 0
-
-  rounding = rounding_for(owed, cash.coin)
-  surplus = cash.amount - owed
-  if cash.amount == 0 or surplus < rounding {
-    return CashPayment { handed_over: cash.amount, rounding: 0, change: 0, left_to_pay: -surplus }
-  }
-
-  CashPayment { handed_over: cash.amount, rounding, change: surplus - rounding, left_to_pay: 0 }
-}
-
 // The cards rank the same in any order of scanning, so they pay the same in all.
 pub proof fn order_is_ignored(a: [Card], b: [Card]) {
   require is_permutation(a, b)
@@ -301,11 +236,4 @@ pub proof fn owing_less_costs_no_more(
   claim less + for_less.rounding.units <= more + for_more.rounding.units
 
   less_is_charged(less, more, highest_first(limits_of(cards)), minimum)
-}
-
-pub proof fn cash_is_taken_one_way(a: CashPayment, b: CashPayment, owed: Int, coin: Coin) {
-  require a.handed_over == b.handed_over
-  require is_taken_correctly(a, owed, coin) and is_taken_correctly(b, owed, coin)
-
-  claim a == b
 }

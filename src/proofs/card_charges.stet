@@ -1,4 +1,4 @@
-part of tender
+part of card_charges
 
 spec fn is_falling(limits: [Amount]) -> Bool {
   every later in 0..limits.size {
