@@ -5,27 +5,19 @@ import ./money { Amount, Money }
 
 part proofs/card_charges
 
-// Each card pays what the limits of the cards before it leave, up to its own.
-pub spec fn are_charged_in_turn(charges: [Amount], due: Int, cards: [Card]) -> Bool {
-  charges.size == cards.size and every at, card in cards {
-    charges[at].units
-      == min(card.limit.units, max(due - cards[..at].sum(earlier => earlier.limit.units), 0))
-  }
-}
-
 // Each card pays nothing, or from the minimum up to its limit.
-pub spec fn are_within_bounds(charges: [Amount], limits: [Amount], minimum: Amount) -> Bool {
+spec fn are_within_bounds(charges: [Amount], limits: [Amount], minimum: Amount) -> Bool {
   charges.size == limits.size
     and every at, limit in limits { charges[at] == 0 or minimum <= charges[at] <= limit }
 }
 
 // What a card pays when its turn comes.
-pub spec fn charge_for(owed: Int, limit: Amount, minimum: Amount) -> Int {
+spec fn charge_for(owed: Int, limit: Amount, minimum: Amount) -> Int {
   if owed < minimum.units or limit < minimum { 0 } else { min(owed, limit.units) }
 }
 
 // What's still owed once each card has had its turn.
-pub spec fn owed_after(due: Int, limits: [Amount], minimum: Amount) -> Int {
+spec fn owed_after(due: Int, limits: [Amount], minimum: Amount) -> Int {
   claim if due >= 0 { 0 <= result <= due }
 
   last = limits.last() else return due
@@ -33,7 +25,8 @@ pub spec fn owed_after(due: Int, limits: [Amount], minimum: Amount) -> Int {
   owed - charge_for(owed, last, minimum)
 }
 
-pub spec fn follow_the_order(
+// Each card has its turn in this order, and pays what it can of what the cards before it leave.
+spec fn are_charged_in_turn(
   charges: [Amount],
   due: Int,
   limits: [Amount],
@@ -49,13 +42,7 @@ pub spec fn limits_of(cards: [Card]) -> [Amount] { cards.map(card => card.limit)
 pub spec fn highest_first(limits: [Amount]) -> [Amount] { limits.sorted_by(limit => -limit.units) }
 
 // The cards after `first`, up to `last`, pay their limits, and `first` can pay the rest.
-pub spec fn run_pays_all(
-  due: Int,
-  limits: [Amount],
-  minimum: Amount,
-  first: Int,
-  last: Int,
-) -> Bool {
+spec fn run_pays_all(due: Int, limits: [Amount], minimum: Amount, first: Int, last: Int) -> Bool {
   0 <= first <= last < limits.size
     and limits[last] >= minimum
     and minimum.units
@@ -63,11 +50,11 @@ pub spec fn run_pays_all(
       <= limits[first].units
 }
 
-pub spec fn sum_before(limits: [Amount], end: Int) -> Int {
+spec fn sum_before(limits: [Amount], end: Int) -> Int {
   if 0 <= end <= limits.size { limits[..end].sum(limit => limit.units) } else { 0 }
 }
 
-pub spec fn some_run_pays_all(due: Int, limits: [Amount], minimum: Amount) -> Bool {
+spec fn some_run_pays_all(due: Int, limits: [Amount], minimum: Amount) -> Bool {
   any last in 0..limits.size {
     any first in 0..=last { run_pays_all(due, limits, minimum, first, last) }
   }
@@ -75,7 +62,7 @@ pub spec fn some_run_pays_all(due: Int, limits: [Amount], minimum: Amount) -> Bo
 
 // What the highest limits pay if they go first, or else everything, if that would leave something
 // to pay and a run of neighbors can pay it all.
-pub spec fn total_by_rank(due: Int, ranked: [Amount], minimum: Amount, cash: Cash) -> Int {
+spec fn total_by_rank(due: Int, ranked: [Amount], minimum: Amount, cash: Cash) -> Int {
   owed = owed_after(due, ranked, minimum)
   if not is_enough(cash.amount, owed, cash.coin) and some_run_pays_all(due, ranked, minimum) {
     due
@@ -86,8 +73,26 @@ pub spec fn total_by_rank(due: Int, ranked: [Amount], minimum: Amount, cash: Cas
 
 // What the cards pay in all.
 pub spec fn card_total(due: Int, cards: [Card], minimum: Amount, cash: Cash) -> Int {
-  if minimum == 0 { return min(due, cards.sum(card => card.limit.units)) }
   total_by_rank(due, highest_first(limits_of(cards)), minimum, cash)
+}
+
+// The rule for cards, with any minimum or none. One order of the cards can strand a remainder below
+// the minimum where another doesn't, and what's left to pay mustn't depend on scanning. So the
+// limits alone decide the total, and the order scanned is kept whenever it gives that total.
+pub spec fn are_charged_correctly(
+  charges: [Amount],
+  due: Int,
+  cards: [Card],
+  minimum: Amount,
+  cash: Cash,
+) -> Bool {
+  limits = limits_of(cards)
+  total = card_total(due, cards, minimum, cash)
+  are_within_bounds(charges, limits, minimum)
+    and charges.sum(charge => charge.units) == total
+    and if due - owed_after(due, limits, minimum) == total {
+      are_charged_in_turn(charges, due, limits, minimum)
+    }
 }
 
 // Charges each card in turn, up to its limit, and passes over one that would pay less than the
@@ -95,7 +100,7 @@ pub spec fn card_total(due: Int, cards: [Card], minimum: Amount, cash: Cash) -> 
 fn charge_in_turn(due: Amount, limits: [Amount], minimum: Amount) -> List<Amount> {
   claim are_within_bounds(result, limits, minimum)
   claim result.sum(charge => charge.units) == due.units - owed_after(due.units, limits, minimum)
-  claim follow_the_order(result, due.units, limits, minimum)
+  claim are_charged_in_turn(result, due.units, limits, minimum)
 
   var charges = List<Amount>(), owed = due
   for at, limit in limits {
@@ -173,22 +178,16 @@ fn charge_by_rank(due: Amount, limits: [Amount], minimum: Amount, cash: Cash) ->
   charge_in_full(due, limits, minimum) else charges
 }
 
-// Returns each card's charge. One order of the cards can strand a remainder below the minimum where
-// another doesn't, and what's left to pay mustn't depend on scanning. So the limits alone decide
-// the total, and the order scanned is kept whenever it gives that total.
+// Returns each card's charge, in the order scanned.
 pub fn charge_cards(due: Amount, cards: [Card], minimum: Amount, cash: Cash) -> List<Amount> {
-  claim are_within_bounds(result, limits_of(cards), minimum)
-  claim result.sum(charge => charge.units) == card_total(due.units, cards, minimum, cash)
-  claim if minimum == 0 { are_charged_in_turn(result, due.units, cards) }
-  claim if due.units - owed_after(due.units, limits_of(cards), minimum)
-      == card_total(due.units, cards, minimum, cash) {
-    follow_the_order(result, due.units, limits_of(cards), minimum)
-  }
+  claim are_charged_correctly(result, due.units, cards, minimum, cash)
 
   limits = cards.map(card => card.limit)
   scanned = charge_in_turn(due, limits, minimum)
-  proof without_a_minimum(due.units, cards)
-  if minimum == 0 { return scanned }  // Every order gives the same total.
+
+  // This only saves the sorting. With no minimum, every order gives the same total.
+  proof every_order_pays_the_same(due.units, cards, cash)
+  if minimum == 0 { return scanned }
 
   order = List.filled_by(limits.size, at => at).sorted_by(at => -limits[at].units)
   proof order_ranks_the_limits(order, limits)
@@ -205,6 +204,22 @@ pub fn charge_cards(due: Amount, cards: [Card], minimum: Amount, cash: Cash) -> 
   }
 
   charges
+}
+
+// What the rule comes to with no minimum: each card pays what the limits of the cards scanned
+// before it leave, up to its own.
+pub proof fn without_a_minimum(charges: [Amount], due: Int, cards: [Card], cash: Cash) {
+  require due >= 0 and are_charged_correctly(charges, due, cards, 0, cash)
+
+  claim charges.size == cards.size and every at, card in cards {
+    charges[at].units
+      == min(card.limit.units, max(due - cards[..at].sum(earlier => earlier.limit.units), 0))
+  }
+
+  claim charges.sum(charge => charge.units) == min(due, cards.sum(card => card.limit.units))
+
+  every_order_pays_the_same(due, cards, cash)
+  limits_are_used_up(due, limits_of(cards))
 }
 
 // The cards rank the same in any order of scanning, so they pay the same in all.

@@ -1,7 +1,7 @@
 // One basket, paid for by the old routine and by the new one.
 import ./allocation { Allocation, is_allowed, lost_when_taken, paid_by_paper, paid_in_all }
 import ./basket { Basket, Share, max_paper_vouchers }
-import ./card_charges { are_charged_in_turn }
+import ./card_charges { are_charged_correctly }
 import ./cash_payment { Cash, CashPayment, Coin, is_taken_correctly }
 import ./money { Amount, Money }
 import ./old_register { OldRegister, TotalTooLarge }
@@ -40,18 +40,9 @@ spec fn is_paid_with(receipt: Receipt, sale: Basket, coin: Coin) -> Bool {
 spec fn takes_cards_then_cash(receipt: Receipt, sale: Basket, cash: Cash, minimum: Amount) -> Bool {
   due = due_after(receipt.allocation)
   charged = receipt.charges.sum(charge => charge.units)
-  limits = card_charges.limits_of(sale.cards)
   receipt.card_minimum == minimum
-    and card_charges.are_within_bounds(receipt.charges, limits, minimum)
-    and charged == card_charges.card_total(due, sale.cards, minimum, cash)
+    and are_charged_correctly(receipt.charges, due, sale.cards, minimum, cash)
     and is_taken_correctly(receipt.cash, due - charged, cash.coin)
-    and (if charged == due - card_charges.owed_after(due, limits, minimum) {
-      card_charges.follow_the_order(receipt.charges, due, limits, minimum)
-    })
-    and if minimum == 0 {
-      are_charged_in_turn(receipt.charges, due, sale.cards)
-        and charged == min(due, sale.cards.sum(card => card.limit.units))
-    }
 }
 
 // The cash that's kept and the change can both be counted out in coins.

@@ -61,7 +61,7 @@ pub fn Receipt.new(
 
   spec cents_due = due_after(old allocation)
   spec charged = card_charges.card_total(cents_due, cards, card_minimum, cash)
-  claim result.charges.sum(charge => charge.units) == charged
+  claim card_charges.are_charged_correctly(result.charges, cents_due, cards, card_minimum, cash)
   claim cash_payment.is_taken_correctly(result.cash, cents_due - charged, cash.coin)
 
   due = allocation.due()

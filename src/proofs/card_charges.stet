@@ -17,15 +17,35 @@ proof fn sums_grow(limits: [Amount]) {
 }
 
 // With no minimum, each card is used up before the next pays anything.
-proof fn without_a_minimum(due: Int, cards: [Card]) {
+proof fn limits_are_used_up(due: Int, limits: [Amount]) {
   require due >= 0
 
-  claim every count in 0..=cards.size {
-    owed_after(due, limits_of(cards)[..count], 0)
-      == max(due - cards[..count].sum(card => card.limit.units), 0)
+  claim every count in 0..=limits.size {
+    owed_after(due, limits[..count], 0) == max(due - sum_before(limits, count), 0)
   }
 
-  claim owed_after(due, limits_of(cards), 0) == max(due - cards.sum(card => card.limit.units), 0)
+  claim owed_after(due, limits, 0) == max(due - limits.sum(limit => limit.units), 0)
+}
+
+// With no minimum, the order scanned pays as much as the highest first, and no run can pay more.
+proof fn every_order_pays_the_same(due: Int, cards: [Card], cash: Cash) {
+  require due >= 0 and cards.size <= Size.max_items()
+
+  claim card_total(due, cards, 0, cash) == due - owed_after(due, limits_of(cards), 0)
+
+  ranked = highest_first(limits_of(cards))
+  limits_are_used_up(due, limits_of(cards))
+  limits_are_used_up(due, ranked)
+  permutation_sum(ranked, limits_of(cards), limit => limit.units)
+  no_run_pays_more_than_its_limits(due, ranked)
+}
+
+proof fn no_run_pays_more_than_its_limits(due: Int, limits: [Amount]) {
+  claim if some_run_pays_all(due, limits, 0) { due <= limits.sum(limit => limit.units) }
+
+  sums_grow(limits)
+  prove sum_before(limits, 0) == 0
+    and sum_before(limits, limits.size) == limits.sum(limit => limit.units)
 }
 
 proof fn only_one_ranking(ranked: [Amount], limits: [Amount]) {
