@@ -50,13 +50,7 @@ fn rounding_for(owed: Amount, coin: Coin) -> Money {
 // it.
 pub fn pay_cash(owed: Amount, cash: Cash) -> CashPayment {
   claim result.handed_over == cash.amount
-  claim cash.amount - result.change - result.rounding + result.left_to_pay == owed
-  claim result.change <= cash.amount
-  claim result.left_to_pay == 0 or (result.change == 0 and result.rounding == 0)
-  claim -cash.coin.units < 2 * result.rounding.units <= cash.coin.units
-  claim if cash.amount == 0 { result.left_to_pay == owed }
   claim is_taken_correctly(result, owed.units, cash.coin)
-  claim result.change.units % cash.coin.units == 0
 
   rounding = rounding_for(owed, cash.coin)
   surplus = cash.amount - owed

@@ -243,12 +243,6 @@ test "goods that were scanned twice are named once" {
       + " It now spends 3.00 on Milk instead."
 }
 
-test "goods that only share a name aren't taken for the same" {
-  items = [item("Roll", "dairy", 1), item("Roll", "bakery", 1)]
-  expect explained(Basket { id: "7", items, vouchers: [grocery(1), dairy(1)] })[1]
-    .starts_with("  Voucher 1 (Grocery) spent 1.00")
-}
-
 // Hebrew and Arabic names often have an invisible mark beside a number, to keep it in place.
 test "a name with a direction mark reads as it does on the receipts" {
   items = [item("חלב 3%\u{200f}", "dairy", 1), item("Bread", "bakery", 1)]

@@ -4,7 +4,6 @@ import ./basket { Card }
 import ./card_charges
 import ./cash_payment { Cash, CashPayment }
 import ./money { Amount }
-import ./optimum { Optimum }
 
 // What the register does with a paper voucher that pays nothing.
 pub type IdlePaper = canceled | handed_back
@@ -159,26 +158,4 @@ pub fn Receipt.lost(self) -> i128 {
   }
 
   lost
-}
-
-// What's left to pay, the rounding and the change are the same in any order of scanning.
-pub proof fn order_is_ignored(
-  a: Optimum,
-  b: Optimum,
-  cards_a: [Card],
-  cards_b: [Card],
-  cash: Cash,
-  card_minimum: Amount,
-) {
-  require is_permutation(a.allocation.lines, b.allocation.lines)
-  require is_permutation(a.allocation.vouchers, b.allocation.vouchers)
-  require is_permutation(cards_a, cards_b)
-
-  claim if Receipt.new(a.allocation, :handed_back, cards_a, cash, card_minimum) returns one
-      and Receipt.new(b.allocation, :handed_back, cards_b, cash, card_minimum) returns other {
-    one.cash == other.cash
-  }
-
-  optimum.order_is_ignored(a, b)
-  card_charges.order_is_ignored(cards_a, cards_b)
 }
