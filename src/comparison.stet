@@ -11,6 +11,8 @@ import ./pricing { are_lines_for }
 import ./receipt { Receipt, cost, due_after, loss }
 import ./thrift { Thrift }
 
+part proofs/comparison
+
 pub table Refusal | message: Str {
   total_too_large | "the total is too large"
   uneven_cash     | "the cash isn't a multiple of the smallest coin"
@@ -61,27 +63,29 @@ spec fn respects_exclusions(receipt: Receipt, sale: Basket) -> Bool {
   }
 }
 
-// No other way of spending the same vouchers on the same goods pays more.
-spec fn is_unbeatable(paid: Allocation) -> Bool {
-  every shares: List<Share> {
-    if is_allowed(paid.lines, paid.vouchers, shares) {
-      paid_in_all(shares) <= paid_in_all(paid.shares)
-    }
-  }
+// These shares are another way of spending the same vouchers on the same goods, and pay more.
+spec fn pays_more(shares: [Share], paid: Allocation) -> Bool {
+  is_allowed(paid.lines, paid.vouchers, shares) and paid_in_all(shares) > paid_in_all(paid.shares)
 }
 
-// No other way of paying as much loses less, or loses the same and takes less from the balances.
-spec fn is_thriftiest(receipt: Receipt) -> Bool {
+spec fn is_unbeatable(paid: Allocation) -> Bool {
+  every shares: List<Share> { not pays_more(shares, paid) }
+}
+
+// These shares are another way of paying as much, and lose less, or lose the same and take less
+// from the balances.
+spec fn is_thriftier(shares: [Share], receipt: Receipt) -> Bool {
   paid = receipt.allocation
-  every shares: List<Share> {
-    if is_allowed(paid.lines, paid.vouchers, shares)
-        and paid_in_all(shares) == paid_in_all(paid.shares) {
-      lost = lost_when_taken(paid.vouchers, shares)
-      loss(receipt) < lost
-        or (loss(receipt) == lost
-          and paid_by_paper(paid.vouchers, shares) <= paid_by_paper(paid.vouchers, paid.shares))
-    }
-  }
+  lost = lost_when_taken(paid.vouchers, shares)
+  is_allowed(paid.lines, paid.vouchers, shares)
+    and paid_in_all(shares) == paid_in_all(paid.shares)
+    and (lost < loss(receipt)
+      or (lost == loss(receipt)
+        and paid_by_paper(paid.vouchers, shares) > paid_by_paper(paid.vouchers, paid.shares)))
+}
+
+spec fn is_thriftiest(receipt: Receipt) -> Bool {
+  every shares: List<Share> { not is_thriftier(shares, receipt) }
 }
 
 pub fn Comparison.of(sale: Basket, coin: Coin, card_minimum: Amount = 0) -> Comparison {
@@ -126,44 +130,13 @@ pub fn Comparison.of(sale: Basket, coin: Coin, card_minimum: Amount = 0) -> Comp
 
   scanned = old_register.allocate(lines, sale.vouchers)
   chosen = paper.allocate(scanned)
-  matched = chosen.best
-
-  // The old routine can't have paid more.
-  proof optimum.nothing_pays_more(matched, scanned.shares)
-
-  // What rules out the old routine's paying more rules out every other way too.
-  prove every shares: List<Share> {
-    if is_allowed(lines, sale.vouchers, shares) {
-      paid_in_all(shares) <= paid_in_all(matched.allocation.shares)
-    }
-  } by {
-    optimum.nothing_pays_more(matched, shares)
-  }
-
-  proof thrift.canceling_loses_no_less(chosen, scanned.shares)
-  spec best = matched.allocation.shares
-  prove every shares: List<Share> {
-    if is_allowed(lines, sale.vouchers, shares) and paid_in_all(shares) == paid_in_all(best) {
-      lost_when_taken(sale.vouchers, best) < lost_when_taken(sale.vouchers, shares)
-        or (lost_when_taken(sale.vouchers, best) == lost_when_taken(sale.vouchers, shares)
-          and paid_by_paper(sale.vouchers, shares) <= paid_by_paper(sale.vouchers, best))
-    }
-  } by {
-    thrift.nothing_loses_less(chosen, shares)
-  }
-
+  spec evidence = chosen
   old_receipt = Receipt(scanned, :canceled, sale.cards, cash, card_minimum)
-  new_receipt = Receipt(matched.allocation, :handed_back, sale.cards, cash, card_minimum)
-  proof card_charges.owing_less_costs_no_more(
-    due_after(new_receipt.allocation),
-    due_after(old_receipt.allocation),
-    sale.cards,
-    card_minimum,
-    cash,
-    new_receipt.cash,
-    old_receipt.cash,
-  )
-  Comparison { evidence: proof_only(chosen), old_receipt, new_receipt }
+  new_receipt = Receipt(chosen.best.allocation, :handed_back, sale.cards, cash, card_minimum)
+
+  proof nothing_beats(new_receipt, evidence)
+  proof is_no_worse(new_receipt, old_receipt, evidence, sale, cash, card_minimum)
+  Comparison { evidence: proof_only(evidence), old_receipt, new_receipt }
 }
 
 // How much less the vouchers paid under the old routine.
