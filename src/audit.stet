@@ -50,12 +50,7 @@ fn Tally.add(edit self, amount: Amount) -> Bool {
 }
 
 // Fails if any basket is refused, so that a summary never leaves one out.
-pub fn report(
-  baskets: [Basket],
-  coin: Coin,
-  only_overcharged: Bool,
-  card_minimum: Amount = 0,
-) -> Text {
+pub fn report(baskets: [Basket], coin: Coin, only_overcharged: Bool, card_minimum: Amount) -> Text {
   require card_minimum.units % coin.units == 0
 
   claim if succeeds { has_distinct_ids(baskets) }

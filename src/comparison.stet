@@ -88,7 +88,7 @@ spec fn is_thriftiest(receipt: Receipt) -> Bool {
   every shares: List<Share> { not is_thriftier(shares, receipt) }
 }
 
-pub fn Comparison.of(sale: Basket, coin: Coin, card_minimum: Amount = 0) -> Comparison {
+pub fn Comparison.of(sale: Basket, coin: Coin, card_minimum: Amount) -> Comparison {
   // Otherwise cash could round a remainder up past the minimum, and owing less would cost more.
   require card_minimum.units % coin.units == 0
 

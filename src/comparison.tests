@@ -1,6 +1,6 @@
 import ./samples { dairy, grocery, milk_and_bread, visa }
 
-fn overcharge(sale: Basket) -> Amount { Comparison.of(sale, 0.05).overcharge() }
+fn overcharge(sale: Basket) -> Amount { Comparison.of(sale, 0.05, card_minimum: 0).overcharge() }
 
 test "the overcharge is what the unused voucher could have paid" {
   vouchers = [grocery(3), dairy(2)]

@@ -9,7 +9,7 @@ import ./printing
 import ./samples { DrawnBasket, Good, dairy, grocery, item, milk_and_bread, paper_dairy }
 
 fn explained(sale: Basket) -> List<Text> {
-  explain(Comparison.of(sale, 0.05)).lines().map(line => "{line}")
+  explain(Comparison.of(sale, 0.05, card_minimum: 0)).lines().map(line => "{line}")
 }
 
 test "an overcharge names the voucher that was in the way, and the one left unused" {
@@ -121,7 +121,7 @@ fn check_wording(
 
 // Checks the explanation against the two printed receipts, and returns its lines.
 fn check_explanation(sale: Basket, coin: Coin) -> List<Text> {
-  compared = Comparison.of(sale, coin)
+  compared = Comparison.of(sale, coin, card_minimum: 0)
   (old_rows, new_rows) = printed.read_receipts(printing.receipts(sale.id, compared))
   lines = explain(compared).lines().map(line => "{line}")
 
@@ -247,7 +247,7 @@ test "goods that were scanned twice are named once" {
 test "a name with a direction mark reads as it does on the receipts" {
   items = [item("חלב 3%\u{200f}", "dairy", 1), item("Bread", "bakery", 1)]
   sale = Basket { id: "7\u{200e}", items, vouchers: [grocery(1), dairy(1)] }
-  compared = Comparison.of(sale, 0.05)
+  compared = Comparison.of(sale, 0.05, card_minimum: 0)
   expect printing.receipts(sale.id, compared).contains("for חלב 3% ")
   expect explain(compared).contains("It now spends 1.00 on חלב 3% instead.")
   expect printing.receipts(sale.id, compared).starts_with("Basket 7\n")
@@ -290,7 +290,9 @@ test "whatever goods are called, different ones can be told apart, and are expla
   var rng = random.new(3)
   for drawn in samples.close_baskets(1000) {
     sale = with_lookalikes(drawn.basket(), edit rng)
-    (rows, _) = printed.read_receipts(printing.receipts("7", Comparison.of(sale, drawn.coin())))
+    (rows, _) = printed.read_receipts(
+      printing.receipts("7", Comparison.of(sale, drawn.coin(), card_minimum: 0))
+    )
     for at, goods in sale.items {
       for other_at, other in sale.items {
         if rows.goods[at].label != rows.goods[other_at].label { continue }

@@ -17,7 +17,7 @@ test "both receipts show every payment" {
     cash: 2,
   }
 
-  expect receipts("7", Comparison.of(sale, 0.05)) == """
+  expect receipts("7", Comparison.of(sale, 0.05, card_minimum: 0)) == """
     Basket 7
 
     Old receipt
@@ -54,7 +54,7 @@ test "both receipts show every payment" {
 
 test "a name can't add a line to a receipt, or control the terminal" {
   item = Item { name: "Milk\n  Total", category: "dairy", price: 1 }
-  text = receipts("7\r", Comparison.of(Basket { id: "7\r", items: [item] }, 0.05))
+  text = receipts("7\r", Comparison.of(Basket { id: "7\r", items: [item] }, 0.05, card_minimum: 0))
   expect text.starts_with("Basket 7�\n") and text.contains("Milk�  Total")
 }
 
@@ -77,7 +77,7 @@ test "the printed figures add up" (
   }
 
   var running: Money = 0, balanced = 0
-  for row in receipts("7", Comparison.of(sale, 0.05)).lines() {
+  for row in receipts("7", Comparison.of(sale, 0.05, card_minimum: 0)).lines() {
     if row.starts_with("  Total") {
       expect last_amount(row) == running and running.units == lines.sum(drawn => Int(drawn.cents))
     } else if row.starts_with("  Left to pay") {

@@ -53,7 +53,7 @@ pub fn Receipt.new(
   idle_paper: IdlePaper,
   cards: [Card],
   cash: Cash,
-  card_minimum: Amount = 0,
+  card_minimum: Amount,
 ) -> Receipt {
   claim result.allocation == old allocation and result.cards == cards
   claim result.cash.handed_over == cash.amount and result.card_minimum == card_minimum

@@ -68,7 +68,12 @@ fn fair_reasons(items: [SpelledItem], vouchers: [SpelledVoucher]) -> List<Text> 
 
 // Returns whether the basket was refused.
 fn check_spellings(items: [SpelledItem], vouchers: [SpelledVoucher]) -> Bool {
-  _ = audit.report([basket_of(items, vouchers)], 0.05, true) catch RefusedBasket(refused) {
+  _ = audit.report(
+    [basket_of(items, vouchers)],
+    0.05,
+    true,
+    card_minimum: 0,
+  ) catch RefusedBasket(refused) {
     expect fair_reasons(items, vouchers).any(reason => refused.reason.starts_with(reason))
     return true
   }
