@@ -3,11 +3,22 @@ import ./basket { Basket, Voucher }
 import ./cash_payment { Coin }
 import ./comparison { Comparison }
 import ./explanation
-import ./money { Amount, Money }
+import ./money { Amount }
 import ./printing
 import ./spelling { NearMiss, has_near_miss }
+import ./summary { Harm, Summary }
 
 pub data RefusedBasket { id: Text, reason: Text }
+
+// Which baskets a report shows. Its summary counts them all.
+pub type Listing = every_basket | only_harmed
+
+fn Listing.shows(self, harm: Harm) -> Bool {
+  match self {
+    :every_basket => true
+    :only_harmed => harm.overcharge > 0 or harm.waste > 0
+  }
+}
 
 // The two spellings can look the same on a screen, so this also says how they may differ.
 fn near_miss_reason(miss: NearMiss, vouchers: [Voucher]) -> Text {
@@ -39,18 +50,23 @@ fn check_ids(baskets: [Basket]) {
   }
 }
 
-// How many baskets had some of one kind of harm, and how much they had in all.
-type Tally { baskets: Int = 0, total: Money = 0 }
+// Works out a basket's two receipts, unless something in it has to be refused.
+fn compare(sale: Basket, coin: Coin, card_minimum: Amount) -> Comparison {
+  require card_minimum.units % coin.units == 0
 
-// Returns false if the sum is too large.
-fn Tally.add(edit self, amount: Amount) -> Bool {
-  @total = @total.checked_add(amount) else return false
-  if amount > 0 { @baskets += 1 }
-  true
+  claim if succeeds { not has_near_miss(sale) }
+
+  if spelling.find_near_miss(sale) is some(miss) {
+    fail RefusedBasket { id: sale.id, reason: near_miss_reason(miss, sale.vouchers) }
+  }
+
+  Comparison.of(sale, coin, card_minimum) catch refusal {
+    fail RefusedBasket { id: sale.id, reason: refusal.message }
+  }
 }
 
 // Fails if any basket is refused, so that a summary never leaves one out.
-pub fn report(baskets: [Basket], coin: Coin, only_overcharged: Bool, card_minimum: Amount) -> Text {
+pub fn report(baskets: [Basket], coin: Coin, card_minimum: Amount, listing: Listing) -> Text {
   require card_minimum.units % coin.units == 0
 
   claim if succeeds { has_distinct_ids(baskets) }
@@ -61,42 +77,18 @@ pub fn report(baskets: [Basket], coin: Coin, only_overcharged: Bool, card_minimu
   // This comes first, since every other refusal names its basket by the id alone.
   check_ids(baskets)
 
-  var text = "", overcharged = Tally {}, wasted = Tally {}
+  var text = "", totals = Summary()
   for sale in baskets {
-    if spelling.find_near_miss(sale) is some(miss) {
-      fail RefusedBasket { id: sale.id, reason: near_miss_reason(miss, sale.vouchers) }
+    compared = compare(sale, coin, card_minimum)
+    harm = totals.add(compared) catch too_large {
+      fail RefusedBasket { id: sale.id, reason: too_large.message }
     }
 
-    compared = Comparison.of(sale, coin, card_minimum) catch refusal {
-      fail RefusedBasket { id: sale.id, reason: refusal.message }
+    if listing.shows(harm) {
+      text.add("{printing.receipts(sale.id, compared)}\n{explanation.explain(compared, harm)}\n")
     }
-
-    overcharge = compared.overcharge()
-    if not overcharged.add(overcharge) {
-      fail RefusedBasket { id: sale.id, reason: "the sum of the overcharges is too large" }
-    }
-
-    waste = compared.waste()
-    if not (waste is some(amount) and wasted.add(amount)) {
-      fail RefusedBasket { id: sale.id, reason: "the sum of the wasted value is too large" }
-    }
-
-    if only_overcharged and overcharge == 0 and waste == 0 { continue }
-
-    text.add("{printing.receipts(sale.id, compared)}\n{explanation.explain(compared)}\n")
   }
 
-  checked = baskets.size.with_noun("basket", "baskets")
-  text.add(
-    "Overcharged: {overcharged.baskets.with_commas()} of {checked}, "
-      + "by {overcharged.total} in all.\n"
-  )
-  if baskets.any(sale => sale.vouchers.any(voucher => voucher.paper)) {
-    text.add(
-      "Voucher value wasted: {wasted.baskets.with_commas()} of {checked}, "
-        + "{wasted.total} in all.\n"
-    )
-  }
-
+  text.add(totals.text())
   text
 }

@@ -1,5 +1,5 @@
 import random
-import ./money { Amount }
+import ./money { Amount, Money }
 import ./printed
 import ./samples { dairy, grocery, milk_and_bread, paper_dairy }
 
@@ -12,8 +12,8 @@ fn lucky(id: Str) -> Basket {
   Basket { ..unlucky(id, 3), vouchers: [dairy(3), grocery(3)] }
 }
 
-fn report_on(baskets: [Basket], only_overcharged: Bool) -> Text {
-  report(baskets, 0.05, only_overcharged, card_minimum: 0)
+fn report_on(baskets: [Basket], listing: Listing) -> Text {
+  report(baskets, 0.05, card_minimum: 0, listing: listing)
 }
 
 fn outline(text: Str) -> List<Str> {
@@ -23,18 +23,18 @@ fn outline(text: Str) -> List<Str> {
 test "every basket is counted, whether or not it's shown" {
   baskets = [unlucky("a", 3), lucky("b"), unlucky("c", 0.25)]
   summary = "Overcharged: 2 of 3 baskets, by 3.25 in all."
-  expect outline(report_on(baskets, false)) == ["Basket a", "Basket b", "Basket c", summary]
-  expect outline(report_on(baskets, true)) == ["Basket a", "Basket c", summary]
+  expect outline(report_on(baskets, :every_basket)) == ["Basket a", "Basket b", "Basket c", summary]
+  expect outline(report_on(baskets, :only_harmed)) == ["Basket a", "Basket c", summary]
 }
 
 test "no baskets give just the summary" {
-  expect report_on([], false) == "Overcharged: 0 of 0 baskets, by 0.00 in all.\n"
+  expect report_on([], :every_basket) == "Overcharged: 0 of 0 baskets, by 0.00 in all.\n"
 }
 
 test "overcharges that add up to too much are refused" {
   half = Money.units(Int.max_value() / 2)
   baskets = [unlucky("a", half), unlucky("b", half), unlucky("c", half)]
-  expect report_on(baskets, true) fails RefusedBasket { id: "c", .. }
+  expect report_on(baskets, :only_harmed) fails RefusedBasket { id: "c", .. }
 }
 
 // The old routine cancels all of this paper, which has nothing to pay for.
@@ -43,28 +43,29 @@ fn wasteful(id: Str, values: [Amount]) -> Basket {
 }
 
 test "any paper adds the line on waste, even if its basket isn't shown" {
-  expect report_on([lucky("a"), wasteful("b", [0])], true)
+  expect report_on([lucky("a"), wasteful("b", [0])], :only_harmed)
     == "Overcharged: 0 of 2 baskets, by 0.00 in all.\n"
       + "Voucher value wasted: 0 of 2 baskets, 0.00 in all.\n"
 }
 
 test "waste that adds up to too much is refused, in one basket or in several" {
   most = Money.units(Int.max_value())
-  expect report_on([wasteful("a", [most])], true).ends_with("1 of 1 basket, {most} in all.\n")
+  expect report_on([wasteful("a", [most])], :only_harmed)
+    .ends_with("1 of 1 basket, {most} in all.\n")
 
   reason: Text = "the sum of the wasted value is too large"
-  expect (report_on([wasteful("a", [most, 0.01])], true) catch e { e.reason }) == reason
-  expect report_on([wasteful("a", [most]), wasteful("b", [0.01])], true) fails RefusedBasket {
-    id: "b",
-    ..,
-  }
+  expect (report_on([wasteful("a", [most, 0.01])], :only_harmed) catch e { e.reason }) == reason
+  expect report_on(
+    [wasteful("a", [most]), wasteful("b", [0.01])],
+    :only_harmed,
+  ) fails RefusedBasket { id: "b", .. }
 }
 
 test "huge losses that both receipts have aren't waste" {
   most = Money.units(Int.max_value())
   bakery = Voucher { name: "Bakery", value: most, covers: ["bakery"], paper: true }
   sale = Basket { ..lucky("a"), vouchers: [paper_dairy(most), bakery, paper_dairy(0.01)] }
-  expect report_on([sale], true).ends_with("wasted: 1 of 1 basket, 0.01 in all.\n")
+  expect report_on([sale], :only_harmed).ends_with("wasted: 1 of 1 basket, 0.01 in all.\n")
 }
 
 // Their cash is a whole number of 0.05 coins.
@@ -82,7 +83,7 @@ fn close_baskets_with_ids(count: Size) -> List<Basket> {
 fn check_against_receipts(baskets: [Basket]) -> (Size, Size) {
   var whole = "", harmed = "", overcharges = List<Money>(), wastes = List<Money>()
   for sale in baskets {
-    (section, _) = report_on([sale], false).cut_text("Overcharged: ")
+    (section, _) = report_on([sale], :every_basket).cut_text("Overcharged: ")
     (before, after) = printed.read_receipts(section)
     whole.add(section)
     if before.cost() > after.cost() { overcharges.push(before.cost() - after.cost()) }
@@ -96,8 +97,8 @@ fn check_against_receipts(baskets: [Basket]) -> (Size, Size) {
     summary.add("Voucher value wasted: {wastes.size} of {checked}, {wastes.sum()} in all.\n")
   }
 
-  expect report_on(baskets, false) == whole + summary
-  expect report_on(baskets, true) == harmed + summary
+  expect report_on(baskets, :every_basket) == whole + summary
+  expect report_on(baskets, :only_harmed) == harmed + summary
   (overcharges.size, wastes.size)
 }
 
@@ -120,11 +121,11 @@ type IdNumber = Int where 0 <= it < 10
 
 test "each id is counted once, or two places that have it are reported" (
   sales: List<(IdNumber, Bool)>,
-  only_overcharged: Bool,
+  listing: Listing,
 ) {
   baskets =
     sales.map(((id, is_lucky)) => if is_lucky { lucky(ids[id]) } else { unlucky(ids[id], 3) })
-  text = report_on(baskets, only_overcharged) catch refused {
+  text = report_on(baskets, listing) catch refused {
     positions = refused.reason.words().filter_map(word => word.to_int())
     expect positions.size == 2 and positions[0] < positions[1]
     for position in positions { expect baskets[position - 1].id == refused.id }
@@ -136,6 +137,6 @@ test "each id is counted once, or two places that have it are reported" (
 }
 
 test "ids are compared exactly" {
-  expect report_on(ids.map(id => unlucky(id, 1)), true)
+  expect report_on(ids.map(id => unlucky(id, 1)), :only_harmed)
     .ends_with("Overcharged: 10 of 10 baskets, by 10.00 in all.\n")
 }

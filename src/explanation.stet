@@ -6,6 +6,7 @@ import ./allocation { Allocation }
 import ./comparison { Comparison }
 import ./money { Amount }
 import ./printing { displayed, line_labels, voucher_label }
+import ./summary { Harm }
 
 // For each voucher, what it pays toward each label. So a sentence names the same goods just once.
 fn amounts_by_voucher(paid: Allocation, labels: [Text]) -> List<Map<Text, Amount>> {
@@ -55,8 +56,8 @@ fn voucher_reasons(scanned: Allocation, matched: Allocation) -> List<Text> {
   reasons
 }
 
-pub fn explain(compared: Comparison) -> Text {
-  overcharge = compared.overcharge()
+pub fn explain(compared: Comparison, harm: Harm) -> Text {
+  Harm { overcharge, waste } = harm
   shortfall = compared.voucher_shortfall()
   var text = if overcharge > 0 {
     "The old routine demanded {overcharge} more.\n"
@@ -72,7 +73,6 @@ pub fn explain(compared: Comparison) -> Text {
     text.add("  Its vouchers paid {shortfall} less, which cash rounding made {overcharge}.\n")
   }
 
-  waste = compared.waste() else panic("a report refuses a waste that's too large")
   if waste > 0 {
     text.add("The old routine wasted {waste} of voucher value.\n")
   }

@@ -7,9 +7,15 @@ import ./old_register
 import ./printed { PrintedReceipt, PrintedVoucher, Row, amount_for, read_amount }
 import ./printing
 import ./samples { DrawnBasket, Good, dairy, grocery, item, milk_and_bread, paper_dairy }
+import ./summary { Summary }
+
+fn explanation_of(compared: Comparison) -> Text {
+  var totals = Summary()
+  explain(compared, totals.add(compared))
+}
 
 fn explained(sale: Basket) -> List<Text> {
-  explain(Comparison.of(sale, 0.05, card_minimum: 0)).lines().map(line => "{line}")
+  explanation_of(Comparison.of(sale, 0.05, card_minimum: 0)).lines().map(line => "{line}")
 }
 
 test "an overcharge names the voucher that was in the way, and the one left unused" {
@@ -123,7 +129,7 @@ fn check_wording(
 fn check_explanation(sale: Basket, coin: Coin) -> List<Text> {
   compared = Comparison.of(sale, coin, card_minimum: 0)
   (old_rows, new_rows) = printed.read_receipts(printing.receipts(sale.id, compared))
-  lines = explain(compared).lines().map(line => "{line}")
+  lines = explanation_of(compared).lines().map(line => "{line}")
 
   extra = old_rows.cost() - new_rows.cost()
   demanded = if extra == 0 { "nothing" } else { extra.text() }
@@ -249,7 +255,7 @@ test "a name with a direction mark reads as it does on the receipts" {
   sale = Basket { id: "7\u{200e}", items, vouchers: [grocery(1), dairy(1)] }
   compared = Comparison.of(sale, 0.05, card_minimum: 0)
   expect printing.receipts(sale.id, compared).contains("for חלב 3% ")
-  expect explain(compared).contains("It now spends 1.00 on חלב 3% instead.")
+  expect explanation_of(compared).contains("It now spends 1.00 on חלב 3% instead.")
   expect printing.receipts(sale.id, compared).starts_with("Basket 7\n")
 }
 

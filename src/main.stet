@@ -36,9 +36,8 @@ fn run(options: Options) {
   input = read_input(options.file) catch e { fail Failure.read_failed("{e}") }
   baskets = basket.parse(input) catch e { fail Failure.bad_input("{e}") }
 
-  output = audit.report(
-    baskets, options.coin, options.overcharged, options.card_minimum,
-  ) catch refused {
+  listing: audit.Listing = if options.overcharged { :only_harmed } else { :every_basket }
+  output = audit.report(baskets, options.coin, options.card_minimum, listing) catch refused {
     fail Failure.bad_input("basket {refused.id}: {refused.reason}")
   }
 

@@ -68,12 +68,8 @@ fn fair_reasons(items: [SpelledItem], vouchers: [SpelledVoucher]) -> List<Text> 
 
 // Returns whether the basket was refused.
 fn check_spellings(items: [SpelledItem], vouchers: [SpelledVoucher]) -> Bool {
-  _ = audit.report(
-    [basket_of(items, vouchers)],
-    0.05,
-    true,
-    card_minimum: 0,
-  ) catch RefusedBasket(refused) {
+  sale = basket_of(items, vouchers)
+  _ = audit.report([sale], 0.05, 0, :only_harmed) catch RefusedBasket(refused) {
     expect fair_reasons(items, vouchers).any(reason => refused.reason.starts_with(reason))
     return true
   }
