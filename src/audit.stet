@@ -3,6 +3,7 @@ import ./basket { Basket, Voucher }
 import ./cash_payment { Coin }
 import ./comparison { Comparison }
 import ./explanation
+import ./labeling
 import ./money { Amount }
 import ./printing
 import ./spelling { NearMiss, has_near_miss }
@@ -22,7 +23,7 @@ fn Listing.shows(self, harm: Harm) -> Bool {
 
 // The two spellings can look the same on a screen, so this also says how they may differ.
 fn near_miss_reason(miss: NearMiss, vouchers: [Voucher]) -> Text {
-  "{printing.voucher_label(vouchers, miss.voucher)} {miss.field.name} \"{miss.listed}\", "
+  "{labeling.voucher_label(vouchers, miss.voucher)} {miss.field.name} \"{miss.listed}\", "
     + "but an item has \"{miss.scanned}\" "
     + "(check case, outer whitespace and how accents are encoded)"
 }

@@ -4,8 +4,8 @@
 // between the two allocations is part of the reason.
 import ./allocation { Allocation }
 import ./comparison { Comparison }
+import ./labeling { displayed, line_labels, voucher_label }
 import ./money { Amount }
-import ./printing { displayed, line_labels, voucher_label }
 import ./summary { Harm }
 
 // For each voucher, what it pays toward each label. So a sentence names the same goods just once.
