@@ -128,8 +128,8 @@ pub fn Comparison.of(sale: Basket, coin: Coin, card_minimum: Amount) -> Comparis
   cash = Cash { amount: sale.cash, coin }
   lines = old_register.price(sale.items) catch _ { fail Refusal.total_too_large }
 
-  scanned = old_register.allocate(lines, sale.vouchers)
-  chosen = paper.allocate(scanned)
+  scanned = old_register.spend_in_order(lines, sale.vouchers)
+  chosen = paper.lose_the_least(scanned)
   spec evidence = chosen
   old_receipt = Receipt(scanned, :canceled, sale.cards, cash, card_minimum)
   new_receipt = Receipt(chosen.best.allocation, :handed_back, sale.cards, cash, card_minimum)

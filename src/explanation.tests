@@ -314,7 +314,7 @@ test "whatever goods are called, different ones can be told apart, and are expla
 test "a voucher that takes on nothing new isn't said to spend anything instead" {
   lines = [samples.milk(3), samples.bread(4)]
   vouchers = [grocery(80), paper_dairy(3)]
-  scanned = old_register.allocate(lines, vouchers)
+  scanned = old_register.spend_in_order(lines, vouchers)
   expect voucher_reasons(scanned, matching.spend_paper_first(scanned, [true, true])) == [
     "Voucher 1 (Grocery) spent 3.00 on Milk, which other vouchers could pay.",
     "Voucher 2 (Dairy) had 3.00 to spare once its goods were paid for."

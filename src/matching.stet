@@ -1,15 +1,20 @@
-// Matches voucher value to eligible goods so that vouchers pay as much as possible.
+// Matches voucher value to eligible goods, as a cheapest flow from a wallet, through the vouchers
+// and the lines, to the bill. There are two networks, and in both a cent costs something if it
+// moves from where the old routine would put it.
 //
-// It starts where the old routine stopped, and sends unused value on to unpaid goods. Value that
-// reaches a line that's paid off can relieve a voucher there, which then pays for something else.
-// Relief is the only thing with a cost, so the cheapest flow changes the old receipt the least.
+// `pay_the_most` starts where the old routine would stop, and sends unused value on to unpaid
+// goods. Value that reaches a line that's paid off can relieve a voucher there, which then pays for
+// something else. No voucher ends up paying less, and it takes no notice of paper.
+//
+// `spend_paper_first` starts with nothing paid, since paper may leave a voucher paying less than it
+// did. Here a balance's value has a cost too, so paper is spent before it.
 import ./allocation { Allocation, may_pay_for }
 import ./basket { Line, Share, Voucher }
 import ./flow { Network }
 import ./money { Amount }
 import ./optimum { Optimum }
 
-// The network's nodes are the vouchers, then the lines, and then these two.
+// A network's nodes are the vouchers, then the lines, and then these two.
 type Nodes { first_line: Size, wallet: Size, bill: Size }
 
 fn Nodes.new(lines: [Line], vouchers: [Voucher]) -> Nodes {
@@ -17,7 +22,9 @@ fn Nodes.new(lines: [Line], vouchers: [Voucher]) -> Nodes {
   Nodes { first_line: vouchers.size, wallet, bill: wallet + 1 }
 }
 
-// The changes that could be made once each voucher has paid for the first lines that it may.
+// The changes that could be made once each voucher has paid for the first lines that it may. That's
+// the old routine's spending, but it's replayed and not read from the old receipt, because the
+// search for paper also asks about just some of a basket's vouchers, and those have no old receipt.
 fn possible_changes(lines: [Line], vouchers: [Voucher], nodes: Nodes) -> Network {
   var network = Network(nodes.bill + 1), unpaid: List<Amount> = lines.map(line => line.amount)
   for payer, voucher in vouchers {
@@ -52,8 +59,9 @@ fn shares(network: Network, nodes: Nodes) -> List<Share> {
   found.sorted_by(share => (share.voucher, share.line))
 }
 
-// The search isn't proved, so its answer is checked on every call.
-pub fn allocate(lines: [Line], vouchers: [Voucher]) -> Optimum {
+// These vouchers pay all that they can. The search isn't proved, so its answer is checked on every
+// call.
+pub fn pay_the_most(lines: [Line], vouchers: [Voucher]) -> Optimum {
   claim result.allocation.lines == lines and result.allocation.vouchers == vouchers
 
   nodes = Nodes(lines, vouchers)
@@ -72,8 +80,9 @@ pub fn allocate(lines: [Line], vouchers: [Voucher]) -> Optimum {
     else panic("the matching stopped before vouchers paid all that they can")
 }
 
-// With paper, a voucher may have to pay less than it did, so this network starts with nothing paid.
-// A cent is free where the old receipt had it, and costs 1 anywhere else.
+// The payments that the offered vouchers could make. A cent is free where the old receipt had it,
+// and costs 1 anywhere else. That receipt spent the vouchers that aren't offered too, so a replay
+// of just those that are wouldn't do.
 fn possible_payments(scanned: Allocation, is_offered: [Bool], nodes: Nodes) -> Network {
   var network = Network(nodes.bill + 1)
   for share in scanned.shares {

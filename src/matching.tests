@@ -5,7 +5,7 @@ import ./samples {
 }
 
 fn match_up(lines: [Line], vouchers: [Voucher]) -> Allocation {
-  allocate(lines, vouchers).allocation
+  pay_the_most(lines, vouchers).allocation
 }
 
 test "a broad voucher makes room for a narrow one" {
@@ -28,7 +28,7 @@ test "room is made through a long chain of vouchers" {
   lines = List.filled_by(200, at => samples.line("Good", "{at}", 1))
   var vouchers = List.filled_by(199, at => Voucher { ..dairy(1), covers: ["{at}", "{at + 1}"] })
   vouchers.push(Voucher { ..dairy(1), covers: ["0"] })
-  expect old_register.allocate(lines, vouchers).due() == 1
+  expect old_register.spend_in_order(lines, vouchers).due() == 1
   expect match_up(lines, vouchers).due() == 0
 }
 
@@ -102,7 +102,7 @@ fn check_basket(drawn_lines: [DrawnLine], drawn_vouchers: [DrawnVoucher]) -> Boo
   expect match_up(lines.reversed(), vouchers.reversed()).due() == matched.due()
 
   // The explanation relies on these.
-  scanned = old_register.allocate(lines, vouchers)
+  scanned = old_register.spend_in_order(lines, vouchers)
   for at, unused in matched.unused { expect unused <= scanned.unused[at] }
   for at, unpaid in matched.unpaid { expect unpaid <= scanned.unpaid[at] }
   if matched.due() == scanned.due() { expect matched.shares == scanned.shares }
@@ -132,7 +132,7 @@ test "the matching agrees with the model when vouchers only just cover the baske
 }
 
 fn paper_first(lines: [Line], vouchers: [Voucher], is_offered: [Bool]) -> List<Share> {
-  spend_paper_first(old_register.allocate(lines, vouchers), is_offered).shares
+  spend_paper_first(old_register.spend_in_order(lines, vouchers), is_offered).shares
 }
 
 test "paper relieves a balance, unless it's held back" {

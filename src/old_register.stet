@@ -23,7 +23,7 @@ pub fn price(items: [Item]) -> List<Line> {
   lines
 }
 
-pub fn allocate(lines: [Line], vouchers: [Voucher]) -> Allocation {
+pub fn spend_in_order(lines: [Line], vouchers: [Voucher]) -> Allocation {
   claim result.lines == lines and result.vouchers == vouchers
 
   Allocation.checked(lines, vouchers, OldRegister.apply_vouchers(lines, vouchers))

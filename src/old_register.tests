@@ -109,7 +109,7 @@ fn spend_cent_by_cent(lines: [Line], vouchers: [Voucher]) -> List<Share> {
 fn check_order_scanned(drawn: DrawnBasket) {
   sale = drawn.basket()
   lines = price(sale.items)
-  expect allocate(lines, sale.vouchers).shares == spend_cent_by_cent(lines, sale.vouchers)
+  expect spend_in_order(lines, sale.vouchers).shares == spend_cent_by_cent(lines, sale.vouchers)
 }
 
 test "vouchers are spent in the order scanned" (drawn: DrawnBasket) { check_order_scanned(drawn) }

@@ -4,7 +4,7 @@ import ./old_register
 import ./samples { FewCents, bread, dairy, grocery, milk, on_paper, paper_dairy }
 
 fn chosen(lines: [Line], vouchers: [Voucher]) -> Allocation {
-  allocate(old_register.allocate(lines, vouchers)).best.allocation
+  lose_the_least(old_register.spend_in_order(lines, vouchers)).best.allocation
 }
 
 // What each voucher pays.
@@ -113,7 +113,7 @@ test "no way to spend the vouchers does better by the five rules" (seed: u64) {
   for _ in 0..10 {
     lines = any_lines(3, 4, edit rng)
     vouchers = any_vouchers(5, 4, edit rng)
-    before = table_of(old_register.allocate(lines, vouchers))
+    before = table_of(old_register.spend_in_order(lines, vouchers))
     expect judge(table_of(chosen(lines, vouchers)), before, vouchers)
       == every_table(lines, vouchers).map(cents => judge(cents, before, vouchers)).min()
   }
@@ -124,7 +124,7 @@ test "no set of paper does better than the one that's taken" (seed: u64) {
   var rng = random.new(seed)
   lines = any_lines(6, 12, edit rng)
   vouchers = any_vouchers(10, 12, edit rng)
-  scanned = old_register.allocate(lines, vouchers)
+  scanned = old_register.spend_in_order(lines, vouchers)
   before = table_of(scanned)
 
   var offers: List<List<Bool>> = [[]]

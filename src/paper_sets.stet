@@ -15,6 +15,20 @@ pub spec fn members(papers: [Voucher], set: Int) -> [Voucher] {
   if set % 2 == 1 { before + [last] } else { before }
 }
 
+pub fn member_count(set: Size) -> Int { Int(u64(set).count_ones()) }
+
+// For each voucher, whether it's a balance or in the set.
+pub fn offered(vouchers: [Voucher], set: Size) -> List<Bool> {
+  var is_offered = List.filled(vouchers.size, true), bits = set
+  for at, voucher in reverse vouchers {
+    if not voucher.paper { continue }
+    is_offered[at] = bits % 2 == 1
+    bits /= 2
+  }
+
+  is_offered
+}
+
 pub spec fn worth(vouchers: [Voucher]) -> Int { vouchers.sum(voucher => voucher.value.units) }
 
 // Adds up the cents that each set's vouchers are worth, leaving out those that are stuck. Twelve of

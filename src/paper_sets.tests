@@ -24,7 +24,7 @@ fn in_set(papers: [Voucher], set: Size) -> List<Voucher> {
 }
 
 fn matched_cents(lines: [Line], vouchers: [Voucher]) -> Int {
-  matching.allocate(lines, vouchers).allocation.shares.sum(share => share.amount.units)
+  matching.pay_the_most(lines, vouchers).allocation.shares.sum(share => share.amount.units)
 }
 
 type FewVouchers = List<DrawnVoucher> where it.size <= 4
@@ -42,7 +42,7 @@ test "the tables agree with matching each set" (
     expect cents == matched_cents(lines, in_set(papers, set))
 
     // A set's own stuck vouchers give its exact limit, and still limit every other set.
-    limits = ceilings(lines, balances, papers, matching.allocate(lines, offered).stuck)
+    limits = ceilings(lines, balances, papers, matching.pay_the_most(lines, offered).stuck)
     expect limits[set] == matched_cents(lines, offered)
     for other, limit in limits {
       expect limit >= matched_cents(lines, balances + in_set(papers, other))

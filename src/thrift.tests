@@ -5,7 +5,7 @@ import ./samples { dairy, milk, paper_dairy, share }
 fn passes(vouchers: [Voucher], shares: [Share], stuck: [List<Voucher>]) -> Bool {
   lines = [milk(6)]
   allowed = Allocation.checked(lines, vouchers, shares) else panic("it keeps the rules")
-  best = Optimum.checked(allowed, matching.allocate(lines, vouchers).stuck)
+  best = Optimum.checked(allowed, matching.pay_the_most(lines, vouchers).stuck)
     else panic("it pays the most")
   var sets = PaperSets(lines, vouchers, 6)
   for few in stuck { sets.rule_out(few) }
