@@ -37,22 +37,23 @@ fn best_set(edit sets: PaperSets) -> Size {
 }
 
 // Pays as much as `most` does, with just the best set of the paper.
-fn spend_best_set(scanned: Allocation, most: Optimum, edit sets: PaperSets) -> Optimum {
+fn spend_best_set(scanned: Allocation, take most: Optimum, edit sets: PaperSets) -> Optimum {
   proved require most.allocation.lines == scanned.lines
     and most.allocation.vouchers == scanned.vouchers
 
   claim sets.lines == old sets.lines and sets.vouchers == old sets.vouchers
   claim sets.target == old sets.target
   claim result.allocation.lines == scanned.lines and result.allocation.vouchers == scanned.vouchers
-  claim paid_in_all(result.allocation.shares) == paid_in_all(most.allocation.shares)
+  claim paid_in_all(result.allocation.shares) == paid_in_all(old most.allocation.shares)
 
+  spec before = most
   chosen = matching.spend_paper_first(scanned, offered(scanned.vouchers, best_set(edit sets)))
   best = Optimum.checked(chosen, most.stuck)
     else panic("paper was handed back that could have paid more")
 
   // Neither pays more than the other.
-  proof optimum.nothing_pays_more(most, best.allocation.shares)
-  proof optimum.nothing_pays_more(best, most.allocation.shares)
+  proof optimum.nothing_pays_more(before, best.allocation.shares)
+  proof optimum.nothing_pays_more(best, before.allocation.shares)
   best
 }
 
