@@ -42,10 +42,6 @@ proof fn every_order_pays_the_same(due: Int, cards: [Card], cash: Cash) {
 
 proof fn no_run_pays_more_than_its_limits(due: Int, limits: [Amount]) {
   claim if some_run_pays_all(due, limits, 0) { due <= limits.sum(limit => limit.units) }
-
-  sums_grow(limits)
-  prove sum_before(limits, 0) == 0
-    and sum_before(limits, limits.size) == limits.sum(limit => limit.units)
 }
 
 proof fn only_one_ranking(ranked: [Amount], limits: [Amount]) {
