@@ -1,50 +1,81 @@
 # Split payments
-The register's old C module spends vouchers in the order scanned, so a broad voucher can use up the only goods that a narrow one covers. This command keeps that module's prices, and matches vouchers to goods so that they pay as much as they can and lose as little as they can. Cards and rounded cash pay the rest. For each basket it prints the old receipt and the new one, and explains anything more that the old routine demanded, and any voucher value that it wasted.
+This command finds the sales in which a store's register charged a customer too much, because it spent their vouchers badly.
 
-## Running it
-Building needs a C compiler. Keep the folder main.foreign beside the program.
+A voucher covers only certain goods. The register's old routine, which is written in C, spends vouchers in the order scanned, so a broad voucher can use up the only goods that a narrow one covers. This command keeps the old prices, but matches vouchers to goods so that they pay as much as they can. For each basket it prints the old receipt and the new one, and explains the difference.
+
+## A first run
+[examples/milk_and_bread.json](examples/milk_and_bread.json) has one basket. The customer buys milk and bread, and hands over two vouchers and 5.00 in cash.
+
+    [{
+      "id": "1",
+      "items": [
+        {"name": "Milk", "category": "dairy", "price": 3.00},
+        {"name": "Bread", "category": "bakery", "price": 4.02}
+      ],
+      "vouchers": [
+        {"name": "Grocery", "value": 3.00, "covers": ["dairy", "bakery"]},
+        {"name": "Dairy", "value": 2.00, "covers": ["dairy"]}
+      ],
+      "cash": 5.00
+    }]
+
+Build the program, which needs a C compiler, and give it that file.
 
     stet build
-    tmp/main examples/baskets.json
-    tmp/main --card-minimum 5.00 examples/baskets.json
-    tmp/main --overcharged --coin 0.10 < examples/baskets.json
+    tmp/main examples/milk_and_bread.json
 
-`--overcharged` shows only the baskets where the old routine demanded more, or wasted voucher value. `--coin` is the smallest coin, which is 0.05 by default. `--card-minimum` is the least that a card may be charged. The last run ends like this:
+The second command prints this:
+
+    Basket 1
+
+    Old receipt
+      Milk                        3.00
+      Bread                       4.02
+      Total                       7.02
+      Voucher 1 (Grocery)        -3.00
+        for Milk           3.00
+      Voucher 2 (Dairy)           0.00
+        unused             2.00
+      Cash rounding              -0.02
+      Cash                       -5.00
+      Change                      1.00
+      Left to pay                 0.00
+
+    New receipt
+      Milk                        3.00
+      Bread                       4.02
+      Total                       7.02
+      Voucher 1 (Grocery)        -3.00
+        for Milk           1.00
+        for Bread          2.00
+      Voucher 2 (Dairy)          -2.00
+        for Milk           2.00
+      Cash rounding              -0.02
+      Cash                       -5.00
+      Change                      3.00
+      Left to pay                 0.00
 
     The old routine demanded 2.00 more.
-      Voucher 1 (Grocery) spent 2.00 on Milk x2, which other vouchers could pay. It now spends 2.00 on Bread instead.
-      Voucher 2 (Dairy) had 2.00 to spare once its goods were paid for. It now spends 2.00 on Milk x2 instead.
+      Voucher 1 (Grocery) spent 2.00 on Milk, which other vouchers could pay. It now spends 2.00 on Bread instead.
+      Voucher 2 (Dairy) had 2.00 to spare once its goods were paid for. It now spends 2.00 on Milk instead.
 
-    Overcharged: 1 of 3 baskets, by 2.00 in all.
+    Overcharged: 1 of 1 basket, by 2.00 in all.
+
+The old routine spent the grocery voucher on the milk, which left the dairy voucher with nothing to pay for. The new receipt uses both, so the customer gets 2.00 more in change.
+
+## Running it
+    tmp/main [--overcharged] [--coin AMOUNT] [--card-minimum AMOUNT] [FILE]
+
+With no file, it reads standard input. If you move the program, keep the folder main.foreign beside it.
+
+- `--overcharged` shows only the baskets where the old routine demanded more, or wasted voucher value. The summary still counts them all.
+- `--coin` is the smallest coin, which is 0.05 by default.
+- `--card-minimum` is the least that a card may be charged. It's 0.00 by default, can't be negative, and has to be a multiple of the smallest coin.
 
 It exits with 0 whether or not anyone was overcharged, 1 for a mistake in the input, 2 for a wrong option or a file that can't be read, and 3 if output was lost.
 
-### A minimum charge for cards
-With `--card-minimum AMOUNT`, every card on both receipts is charged at least that much, or nothing. It's 0.00 by default, can't be negative, and has to be a multiple of the smallest coin. A card that would be charged less is passed over, and what it would have paid is left for the other cards, and then for cash. Vouchers are spent just as before.
-
-      Coffee                  3.22
-      Total                   3.22
-      Card (Visa)             0.00
-        minimum charge  5.00
-      Left to pay             3.22
-
-What's left to pay on the new receipt never depends on the order of scanning, so cards can't always be taken in that order. With 8.00 owed and a minimum of 5.00, charging a card its limit of 5.00 would leave 3.00 that no card may pay. If another card can pay all 8.00, it does, whichever was scanned first. The register does this on both receipts, and even when cash would have covered the 3.00. NOTES.md has the rule in full.
-
-The row under a card that pays nothing says why. Take the lesser of its limit and what the vouchers and the cards above it on the receipt leave owed. If that's 0.00, there's no row. If it's below the minimum, the row is `minimum charge`. Otherwise it's `other cards went first`:
-
-      Batteries                        8.00
-      Total                            8.00
-      Card (Gift A)                    0.00
-        minimum charge          5.00
-      Card (Gift B)                    0.00
-        other cards went first
-      Card (Visa)                     -8.00
-      Left to pay                      0.00
-
-Here the limits are 4.99, 5.00 and 50.00.
-
 ## Input
-The input is a JSON list of baskets, as in [examples/baskets.json](examples/baskets.json). Lists are in the order scanned, and amounts have at most two decimal places.
+The input is a JSON list of baskets, and [examples/baskets.json](examples/baskets.json) is a longer sample. Lists are in the order scanned, and amounts have at most two decimal places. One mistake, such as an unknown field, refuses the whole file, and no receipt is printed.
 
 | | Required | Optional |
 |-|-|-|
@@ -55,23 +86,52 @@ The input is a JSON list of baskets, as in [examples/baskets.json](examples/bask
 
 An id names one sale, so two baskets with exactly the same id are a mistake in the input, whether or not their contents match. The message gives the id and both positions, counted from 1. Ids that differ at all, such as `a7` and `A7`, are different sales.
 
-### Paper vouchers
-A voucher with `"paper": true` can be used only once. Any other is a *balance*, which keeps what it doesn't spend, shown as `unused`. More than 12 paper vouchers in a basket is a mistake in the input.
+## How a basket is paid for
+Vouchers pay first, then cards, and then cash. Both receipts take cards and cash by the same rules, so any difference between them comes from the vouchers. [NOTES.md](NOTES.md) has the finer points, such as how prices are rounded and how ties are settled.
 
-The old register cancels all the paper that's scanned, so whatever it doesn't spend is `lost`. On the new receipt, a paper voucher that pays nothing is `handed back`, and one that pays anything loses the rest. Vouchers still pay all that they can, but lose as little as possible, and then paper pays before the balances. NOTES.md has the rules in full.
+### Vouchers
+A voucher is a *balance*, which keeps what it doesn't spend. The receipt shows that as `unused`.
 
-A receipt *uses up* what its vouchers pay or lose, and a basket's *waste* is how much more the old one uses up than the new. So it leaves out value that the overcharge already makes good. If the file has any paper, the summary has a second line:
+But one with `"paper": true` can be used only once. The old register cancels all the paper that's scanned, so whatever it doesn't spend is `lost`. On the new receipt, a paper voucher that pays nothing is `handed back` whole, and one that pays anything loses the rest. Value that's unused, lost or handed back isn't a payment, change or part of the overcharge.
+
+More than 12 paper vouchers in a basket is a mistake in the input, even if some are worth 0.00 or cover none of its goods.
+
+A receipt *uses up* what its vouchers pay or lose, and a basket's *waste* is how much more the old one uses up than the new, if it does. So no cent counts as both waste and overcharge, and cash rounding doesn't change the waste. If the file has any paper, the summary has a second line:
 
     Voucher value wasted: 2 of 3 baskets, 3.00 in all.
 
+### Cards
+A card pays what's still owed, up to its limit. The limit is how a customer splits a sale: with 8.00 owed, a limit of 3.00 leaves 5.00 for cash. With no minimum, cards pay in the order scanned.
+
+With `--card-minimum`, a card that would be charged less than the minimum is passed over, which leaves its part for the other cards, and then for cash. Cards may then pay out of order, so that what's left to pay doesn't depend on scanning. Here the minimum is 5.00, and the limits are 4.99, 5.00 and 50.00:
+
+      Batteries                        8.00
+      Total                            8.00
+      Card (Gift A)                    0.00
+        minimum charge          5.00
+      Card (Gift B)                    0.00
+        other cards went first
+      Card (Visa)                     -8.00
+      Left to pay                      0.00
+
+Gift A can't reach the minimum. Gift B can, but that would leave 3.00 that no card may pay, so the Visa pays it all.
+
+The row under a card that pays nothing says why. Take the lesser of its limit and what the vouchers and the cards above it leave owed. If that's 0.00, there's no row. If it's below the minimum, the row is `minimum charge`. Otherwise it's `other cards went first`.
+
+### Cash
+The cash that's handed over has to be a multiple of the smallest coin. If it's enough to finish the sale, what's owed is rounded to the nearest coin, and a tie goes up. If there's no cash, or too little, nothing is rounded, and what's left to pay is exact.
+
+## Names that are nearly the same
 ### Near-miss spellings
-Names and categories are compared exactly, as the old register compares them. Two spellings are *alike* if they differ only in upper and lower case, in whitespace at either end, or in whether an accented letter is one character or two. If taking alike spellings as equal would change whether a voucher may pay for an item of its basket, whatever the amounts, that's a mistake in the input. One such near miss is reported:
+Names and categories are compared exactly, as the old register compares them. Two spellings are *alike* if they differ only in upper and lower case, in whitespace at either end, or in whether an accented letter is one character or two. Case is ignored in full, so `Weißbier` and `WEISSBIER` are alike. Whitespace includes tabs and no-break spaces, but not characters of no width.
+
+If taking alike spellings as equal would change whether a voucher may pay for an item of its basket, whatever the amounts, that's a mistake in the input. One such near miss is reported:
 
     split-payments: basket 2001: Voucher 1 (Meal) excludes "beer", but an item has "Beer" (check case, outer whitespace and how accents are encoded)
 
 A near miss that changes nothing is allowed, such as one on goods that the voucher doesn't cover anyway, or `beer` listed beside `Beer`. So is an exclusion of goods that aren't in the basket.
 
-That has limits. `excludes` holds item names and not categories, so excluding `drinks` doesn't exclude `Beer`. A real misspelling, such as `Bear`, or `Rose` for `Rosé`, can't be noticed. Nor can Turkish `Rakı` for `RAKI`, since case follows Unicode's default rules.
+That has limits. `excludes` holds item names and not categories, so excluding `drinks` doesn't exclude `Beer`. A real misspelling, such as `Bear`, or `Rose` for `Rosé`, can't be noticed. Nor can Turkish `Rakı` for `RAKI`, or `İçki` for `içki`, since case follows Unicode's default rules.
 
 ### Goods that read the same
 Goods are different if their names or categories differ at all. If two different goods in a basket would read the same, such as a `Roll` in each of two categories, its receipts and explanation number every line, as in `Item 2 (Roll)`.
@@ -82,49 +142,47 @@ That has limits too:
 - Letters of different alphabets that look the same, such as a Latin and a Cyrillic `o`, don't count as reading the same.
 - The rule is only for numbering. Spellings that differ by inner whitespace or an invisible character aren't a near miss, so such an exclusion doesn't apply, and nothing warns of it. Ids that differ in that way, or by a space at the end, are different sales.
 
-## What's proved, and what isn't
-The proofs start from baskets that have been read, and stop at the figures of their receipts, before they're printed. They don't rule out a stop with no receipt.
+## What's proved, and what's only tested
+If the command prints a basket's receipts, a shopkeeper can rely on these things:
+- **The money adds up.** Payments, less change and adjusted for cash rounding, plus anything left to pay, equal the total exactly.
+- **Vouchers keep their rules.** None pays for an item that it excludes or doesn't cover, pays more than its value, or gives change.
+- **Vouchers go as far as they can.** On the new receipt, no other way of spending them pays more, and none that pays as much loses less.
+- **The new receipt never costs the customer more,** counting cards, cash and what's left to pay together, and it never loses more of their vouchers. With a card minimum it can still take more cash, or leave a sum below the minimum where the old one finished the sale.
+- **The order of scanning doesn't matter** to the new receipt's cost, rounding, change or what's left to pay.
+- **No card is charged over its limit,** or under the minimum, unless it's charged nothing.
 
-**Proved,** of both receipts
-- Payments, less change and adjusted for cash rounding, plus anything left to pay, equal the total exactly.
-- Each card is charged nothing, or from the minimum up to its limit.
-- With no minimum, each card in turn pays what the vouchers and earlier cards leave, up to its limit.
-- With a minimum, the cards together pay what they would if the highest limit went first. If that leaves something to pay after cash, they may pay everything instead.
-- If the order scanned gives that same total, it's kept: each card pays in turn, or is passed over if it would pay less than the minimum. Otherwise, which cards pay is only tested.
-- A card is given a reason just when it pays nothing, its limit is above 0.00, and the vouchers and the cards above it leave something owed. The reason is `other cards went first` if its limit and what's owed both reach the minimum, and `minimum charge` only if they don't.
-- If cash is handed over and covers the rest, rounded to the nearest coin with a tie going up, the register keeps just that and nothing is left to pay. Otherwise there's no rounding and no change.
-- The cash that's kept and the change are whole numbers of coins, and change is never more than the cash handed over.
-- Every cent of each voucher is exactly one of paid, unused, lost or handed back. A balance loses nothing. Paper is handed back, whole, just when it pays nothing on the new receipt.
-- A basket's waste is exactly how much more the old receipt uses up than the new, or else nothing.
-- Once ids and spellings have been checked, working out a basket's receipts is refused only if its cash isn't a whole number of coins, it has more than 12 paper vouchers, or the C module says that its total is too large.
+These are proved of the receipts' figures. The code that spends vouchers and the C module aren't proved themselves, so their answers are checked on every basket, and the proofs rest on those checks. If one fails, the command stops without printing a receipt. That this never happens is only tested, and so are reading the input and printing the figures.
 
-**Proved,** of the input
-- There's no report, and so no receipt, if any basket has a near miss that changes whether a voucher may pay for an item.
-- The search for one finds it just when the basket has one, in whatever order its items and vouchers were scanned. Which spellings are alike is left to Stet's `unicode.name_key`.
-- There's no report, and so no summary, if two baskets have the same id. The check of ids refuses no other file.
-- The search for different goods that read the same finds some just when the basket has them, wherever they were scanned. Which labels read the same, and numbering them, are only tested.
+### What else is proved
+**Vouchers.** Every cent of each voucher is exactly one of paid, unused, lost or handed back, by the rules above. The overcharge is exactly the difference in what the two receipts cost, and the waste is exactly as it's defined above.
 
-**Checked on every basket.** The matching, the choice of paper and the C module aren't proved. Their answers go through checks, and the command stops without printing a receipt if one fails. It's proved that, for answers that pass:
-- Both receipts have one line for each of the basket's items, with its name, category and quantity, at the price that the rule in NOTES.md gives. So a change to the C module's prices has to be made in src/pricing.stet too.
-- On either receipt, no voucher pays for an item of the basket that it excludes or doesn't cover, or pays more than its value, and no item is overpaid.
-- No other use of the vouchers pays more than the new receipt's does.
-- The new receipt never costs the customer more than the old one, counting cards, cash and what's left to pay together. The overcharge is exactly the difference. With a card minimum, the new receipt can still take more cash, or leave more to pay.
-- No other use of the vouchers that pays as much loses less, and none that loses the same takes less from the balances. The new receipt never loses more than the old one.
-- On the new receipt, the customer's cost, the amount left to pay, the rounding, the change, the total lost and the total that balances pay are the same in whatever order the basket's items, vouchers and cards were scanned.
+**Cards.** With no minimum, each card in turn pays what the vouchers and earlier cards leave, up to its limit. With a minimum, the cards together pay what they would if the highest limit went first, or they may pay everything, if that total would leave something to pay after cash. The order scanned is kept whenever it gives the same total. A card that pays nothing gets the reason that the rule above gives it.
 
-**Only tested**
-- That the checks always pass. The matching and the prices are compared with slow models on generated input.
-- That a tie between sets of paper goes to the first scanned, that the new receipt then moves as little voucher value as it can, and that without paper no voucher pays less than it did. The claims alone allow any matching that pays the most, loses the least and spares the balances. Small baskets with paper are compared with every way of spending their vouchers.
-- That no order of the cards leaves less to pay, and that their charges are always those of some order. Up to five cards are compared with a slow model, in every order.
-- That wherever a card has `other cards went first`, a card below it pays something.
-- That the card minimum changes nothing that a voucher pays, keeps or loses. The code that spends vouchers isn't given it, and generated baskets are printed with and without one.
-- That the C module spends vouchers in the order scanned, against a slow model, and when it calls a total too large, on examples.
-- Printing. Generated baskets' receipts are read back, and each row is compared with the basket and the proved figures. The command is also run on shuffled baskets, and has to print the same totals on the new receipt.
-- That different goods never have labels that read the same, and that lines are numbered only for that. Generated names are compared with a model that has its own table of what a reader sees, and every default ignorable character and kind of whitespace is tried.
-- The explanations. On generated baskets, the amounts that they name have to turn the old receipt's rows into the new one's, and add up, with cash rounding, to the overcharge.
-- Which spellings are alike, that a harmless near miss isn't refused, and that the message names a near miss that matters. Generated baskets are compared with a model that has its own table of spellings.
-- The positions that are reported for a repeated id.
-- Reading the options and the input, applying the coin and the minimum that were given, choosing the baskets to show, and the summary, which refuses overcharges or waste that add up to too much.
+**Cash.** Cash is rounded just as described above. What the register keeps and the change are whole numbers of coins, and change is never more than the cash handed over.
+
+**Refusals.** There's no report if two baskets have the same id, or if a basket has a near miss that changes whether a voucher may pay for an item. The searches for these find one just when there is one, in any order of scanning. Past them, working out a basket's receipts is refused only for cash that isn't a whole number of coins, more than 12 paper vouchers, or a total that the C module says is too large.
+
+**Labels.** The search for different goods that read the same misses no pair of lines, and finds none that isn't there.
+
+### What else is checked on every basket
+It's proved that the following hold whenever the checks pass.
+
+Both receipts have one line for each item, with its name, category and quantity, at the price that NOTES.md's rule gives, and no line is overpaid. So a change to the C module's prices has to be made in src/pricing.stet too.
+
+Of the ways to spend the vouchers that pay the most and lose the least, none takes less from the balances than the new receipt does. Its total lost, and the total that its balances pay, are the same in any order of scanning.
+
+### What's only tested
+**The old register.** Its prices, and that it spends vouchers in the order scanned, are compared with slow models. When it calls a total too large is tested on examples.
+
+**Ties between vouchers.** The proofs allow any matching that pays the most, loses the least and spares the balances. It's only tested that the first scanned paper wins a tie, that as little value as possible then moves, and that without paper no voucher pays less than it did. The matching is compared with a slow model, and small baskets with paper are compared with every way of spending their vouchers.
+
+**Cards out of order.** It's only tested which cards pay then, that their charges are those of some order, and that no order leaves less to pay. Up to five cards are compared with a slow model, in every order. Generated baskets also show that a later card pays wherever one has `other cards went first`, and that the minimum changes nothing that a voucher pays, keeps or loses.
+
+**Printing and explanations.** Generated baskets' receipts are read back, and each row is compared with the basket and the proved figures. Shuffled baskets have to print the same totals on the new receipt. The amounts in an explanation have to turn the old receipt's rows into the new one's, and add up, with cash rounding, to the overcharge.
+
+**Names.** Which spellings are alike, which labels read the same, numbering the lines and the message for a near miss are compared with models that have their own tables of spellings. Every default ignorable character and kind of whitespace is tried.
+
+**The command itself.** Reading the options and the input, applying the coin and the minimum that were given, the positions that are reported for a repeated id, choosing the baskets to show and the summary are only tested.
 
 ## How long it takes
 One basket's time and memory grow with its items times its vouchers, and its time also with its categories and its paper. These are measurements and not limits, so a basket of another shape can take longer.
@@ -140,3 +198,9 @@ They're from three runs of `slow/timings.sh`, with the program from `stet build`
 | 200,000 | 10 | 15 | 1 to 2 | 16 to 20 | 310 MB |
 
 A file of 100,000 such baskets, each with 8 items in 4 categories, 3 balances and 2 cards, took 6 to 9 seconds and 370 MB.
+
+## Changing it
+src/main.stet reads the options and calls src/audit.stet, which goes through the baskets. src/comparison.stet works out one basket's two receipts, and has the main claims. Each module's tests are beside it, and src/command/ has those that run the whole command, by topic. A change has to pass these:
+
+    stet prove --thorough
+    stet test --thorough --scripts
