@@ -209,6 +209,7 @@ pub fn charge_cards(due: Amount, cards: [Card], minimum: Amount, cash: Cash) -> 
 // What the rule comes to with no minimum: each card pays what the limits of the cards scanned
 // before it leave, up to its own.
 pub proof fn without_a_minimum(charges: [Amount], due: Int, cards: [Card], cash: Cash) {
+  require cards.size <= Size.max_items()  // This is true of any list that code can hold.
   require due >= 0 and are_charged_correctly(charges, due, cards, 0, cash)
 
   claim charges.size == cards.size and every at, card in cards {
